@@ -1,0 +1,67 @@
+// The edited film and the equipment that plays it.
+//
+// A frame is one image of a clip, on a drive. A picture is what the screen shows at one position of
+// the timeline: one frame, or two during a dissolve. All times are whole nanoseconds.
+
+pub const second = 1_000_000_000
+
+// Frames and pictures are numbered in 32 bits, which keeps the planner's tables small.
+pub const max_frames = 2_000_000_000
+
+pub type FrameNumber = Int where 0 <= it <= max_frames
+pub type ByteCount = Int where 1 <= it <= 1_000_000_000_000_000_000
+pub type Nanoseconds = Int where it >= 0
+
+// A picture lasts for at least a nanosecond.
+pub type RateTerm = Int where 1 <= it <= second
+
+// So many pictures in so many seconds, such as 24000 in 1001.
+pub data Rate { pictures: RateTerm, seconds: RateTerm }
+
+pub data Drive { name: Text, bytes_per_second: ByteCount, seek: Nanoseconds }
+pub data Clip { name: Text, frame_bytes: ByteCount }
+
+// The frames from `first` to `last` of a clip, stored one after another on a drive.
+pub data File { clip: Size, drive: Size, first: FrameNumber, last: FrameNumber }
+
+// Shows `length` frames of a clip, from frame `first`, beginning at the picture `start`. Two shots
+// overlap where one dissolves into the other.
+pub data Shot { clip: Size, first: FrameNumber, length: FrameNumber, start: FrameNumber }
+
+pub data Film {
+  rate: Rate,
+  pool: ByteCount,
+  drives: List<Drive>,
+  clips: List<Clip>,
+  files: List<File>,
+  shots: List<Shot>,
+}
+
+// The position just after the shot's last picture.
+pub fn Shot.end(self) -> Int { @start + @length }
+
+// The number of pictures in the film.
+pub fn Film.length(self) -> Int { @shots.last()?.end() else 0 }
+
+// How long after the first picture this one is due, rounded down.
+pub fn Rate.due(self, picture: Size) -> Int {
+  (@seconds * second).mul_div(picture, @pictures, :floor) else panic("the film fits the clock")
+}
+
+// How long the drive takes over these bytes once it has found them, rounded up.
+pub fn Drive.transfer_time(self, bytes: ByteCount) -> Int {
+  bytes.mul_div(second, @bytes_per_second, :ceiling) else panic("the film fits the clock")
+}
+
+// The planner adds times up in an Int, which holds 292 years. No plan lasts longer than it takes to
+// read and show every frame in turn, so this requires that to be under a century, even with the
+// largest frame, the slowest drive and the longest seek.
+pub fn Film.fits_the_clock(self) -> Bool {
+  century = i128(100 * 365 * 24 * 3600) * second
+  largest = @clips.map(clip => clip.frame_bytes).max() else return true
+  slowest = @drives.map(drive => drive.bytes_per_second).min() else return true
+  seek = @drives.map(drive => drive.seek).max() else return true
+  transfer = i128(largest) * second / slowest + 1
+  showing = i128(@rate.seconds) * second / @rate.pictures + 1
+  (seek + transfer + showing) * @shots.sum(shot => shot.length) < century
+}

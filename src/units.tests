@@ -1,0 +1,36 @@
+test parse_size {
+  "1B", :floor                      => 1
+  "1.5GB", :floor                   => 1_500_000_000
+  "2MiB", :floor                    => 2_097_152
+  "1.1KiB", :floor                  => 1126
+  "1.1KiB", :ceiling                => 1127
+  "0MB", :floor                     => none
+  "12", :floor                      => none
+  "MB", :floor                      => none
+  "-1MB", :floor                    => none
+  "1.MB", :floor                    => none
+  "1.2.3MB", :floor                 => none
+  "99999999TB", :floor              => none
+  "0.00000000000000000001B", :floor => none
+}
+
+test parse_speed {
+  "90MB/s"  => 90_000_000
+  "90MB"    => none
+  "480Mb/s" => none
+}
+
+test parse_time {
+  "12.5ms"   => 12_500_000
+  "0ms"      => 0
+  "0.0001us" => 1
+  "12"       => none
+}
+
+test parse_rate {
+  "25"         => Rate { pictures: 25, seconds: 1 }
+  "23.976"     => Rate { pictures: 23976, seconds: 1000 }
+  "24000/1001" => Rate { pictures: 24000, seconds: 1001 }
+  "0"          => none
+  "24/0"       => none
+}
