@@ -1,0 +1,164 @@
+// Reads a timeline file. README.md describes the format.
+import ./film { Clip, Drive, File, Film, FrameNumber, Rate, Shot, max_frames }
+import ./units
+
+// `line` is none if the problem is with the timeline as a whole.
+pub data Invalid { line: Int?, message: Text }
+
+type Parser {
+  line: Int = 0,
+  rate: Rate? = none,
+  pool: film.ByteCount? = none,
+  drives: List<Drive> = [],
+  clips: List<Clip> = [],
+  files: List<File> = [],
+  shots: List<Shot> = [],
+  drive_names: Map<Text, Size> = Map(),
+  clip_names: Map<Text, Size> = Map(),
+  frame_count: Int = 0,        // in all the shots so far
+  unmixed: Int = 0,            // the frames of the latest shot that come after its opening dissolve
+  dissolve: Dissolve? = none,  // one that's waiting for its second shot
+}
+
+data Dissolve { length: Int, line: Int }
+
+table usage_of(keyword: Str) -> Str? {
+  "rate"     => "rate 24"
+  "pool"     => "pool 512MB"
+  "drive"    => "drive NAME 90MB/s seek 14ms"
+  "clip"     => "clip NAME 6MB on DRIVE"
+  "shot"     => "shot CLIP FIRST-LAST"
+  "dissolve" => "dissolve FRAMES"
+  else       => none
+}
+
+pub fn parse(text: Str) -> Film {
+  var parser = Parser {}
+  for line in text.trim_prefix("\u{feff}").lines() {
+    parser.line += 1
+    parser.add(line.cut('#').0.words().list())
+  }
+
+  parser.finish()
+}
+
+fn Parser.invalid(self, message: Str) -> Invalid { Invalid { line: @line, message } }
+
+fn Parser.expected(self, wanted: Str, found: Str) -> Invalid {
+  @invalid("expected {wanted}, but found \"{found}\"")
+}
+
+fn Parser.add(edit self, words: [Str]) {
+  match words {
+    [] => {}
+    ["rate", rate] => @set_rate(rate)
+    ["pool", size] => @set_pool(size)
+    ["drive", name, speed, "seek", seek] => @add_drive(name, speed, seek)
+    ["clip", name, size, "on", drive] => @add_clip(name, size, drive)
+    ["shot", clip, frames] => @add_shot(clip, frames)
+    ["dissolve", length] => @add_dissolve(length)
+    [keyword, ..] => {
+      usage =
+        usage_of(keyword) else fail @expected("rate, pool, drive, clip, shot or dissolve", keyword)
+      fail @invalid("expected a line like \"{usage}\"")
+    }
+  }
+}
+
+fn Parser.set_rate(edit self, text: Str) {
+  if @rate is not none { fail @invalid("the rate is given twice") }
+  @rate = units.parse_rate(text) else fail @expected("a rate such as 24 or 24000/1001", text)
+}
+
+fn Parser.set_pool(edit self, text: Str) {
+  if @pool is not none { fail @invalid("the pool is given twice") }
+  @pool = units.parse_size(text, :floor) else fail @expected("a size such as 512MB", text)
+}
+
+fn Parser.add_drive(edit self, name: Str, speed: Str, seek_time: Str) {
+  if @drive_names.has(name) { fail @invalid("there's already a drive named {name}") }
+  bytes_per_second = units.parse_speed(speed) else fail @expected("a speed such as 90MB/s", speed)
+  seek = units.parse_time(seek_time) else fail @expected("a time such as 14ms", seek_time)
+  @drive_names[name] = @drives.size
+  @drives.push(Drive { name, bytes_per_second, seek })
+}
+
+fn Parser.add_clip(edit self, name: Str, size: Str, drive: Str) {
+  if @clip_names.has(name) { fail @invalid("there's already a clip named {name}") }
+  frame_bytes = units.parse_size(size, :ceiling) else fail @expected("a size such as 6MB", size)
+  @files.push(File { clip: @clips.size, drive: @drive_named(drive), first: 0, last: max_frames })
+  @clip_names[name] = @clips.size
+  @clips.push(Clip { name, frame_bytes })
+}
+
+fn Parser.add_shot(edit self, name: Str, frames: Str) {
+  clip = @clip_named(name)
+  (first, last) = @frame_range(frames)
+  length = last - first + 1
+  @frame_count += length
+  if @frame_count > max_frames {
+    fail @invalid("the shots have more than {max_frames.with_commas()} frames in all")
+  }
+
+  overlap = @dissolve.take()?.length else 0
+  if overlap > length {
+    fail @invalid("this shot is shorter than the dissolve that leads into it")
+  }
+
+  start = (@shots.last()?.end() else 0) - overlap
+  @shots.push(Shot { clip, first, length, start })
+  @unmixed = length - overlap
+}
+
+fn Parser.add_dissolve(edit self, text: Str) {
+  if @shots.is_empty() or @dissolve is not none { fail @invalid("a dissolve must follow a shot") }
+  length = text.parse_digits(10) else fail @expected("a number of frames", text)
+
+  // Dissolves never overlap each other, so a picture has at most two frames.
+  if length > @unmixed {
+    fail @invalid(
+      "the shot before this dissolve has only {@unmixed.with_noun("frame")} left for it"
+    )
+  }
+
+  @dissolve = Dissolve { length, line: @line }
+}
+
+fn Parser.drive_named(self, name: Str) -> Size {
+  @drive_names.get(name) else fail @invalid("no drive named {name} is listed above")
+}
+
+fn Parser.clip_named(self, name: Str) -> Size {
+  @clip_names.get(name) else fail @invalid("no clip named {name} is listed above")
+}
+
+fn Parser.frame_range(self, text: Str) -> (FrameNumber, FrameNumber) {
+  (from, some(to)) = text.cut('-') else fail @expected("frames such as 100-147", text)
+  first = @frame_number(from)
+  last = @frame_number(to)
+  if last < first { fail @invalid("the frames {text} run backward") }
+  (first, last)
+}
+
+fn Parser.frame_number(self, text: Str) -> FrameNumber {
+  if text.parse_digits(10) is some(number) and number <= max_frames { return number }
+  fail @expected("a frame number from 0 to {max_frames}", text)
+}
+
+fn incomplete(message: Str) -> Invalid { Invalid { line: none, message } }
+
+fn Parser.finish(take self) -> Film {
+  if @dissolve is some(dissolve) {
+    fail Invalid { line: dissolve.line, message: "a dissolve must lead into a shot" }
+  }
+
+  rate = @rate else fail incomplete("the timeline needs a line like \"rate 24\"")
+  pool = @pool else fail incomplete("the timeline needs a line like \"pool 512MB\"")
+  if @shots.is_empty() { fail incomplete("the timeline has no shots") }
+  parsed = Film { rate, pool, drives: @drives, clips: @clips, files: @files, shots: @shots }
+  if not parsed.fits_the_clock() {
+    fail incomplete("at these sizes and speeds, the film could take over a century to play")
+  }
+
+  parsed
+}

@@ -1,0 +1,69 @@
+const header = "rate 24\npool 1GB\ndrive usb 90MB/s seek 14ms\nclip market 6MB on usb\n"
+
+fn refusal(text: Str) -> Text {
+  _ = parse(text) catch e { return "{e.line else 0}: {e.message}" }
+  "accepted"
+}
+
+fn after_header(lines: Str) -> Text { refusal(header + lines) }
+
+test "a dissolve overlaps its two shots" {
+  shots = "shot market 10-19  # a comment\r\n\n\tdissolve 4\nshot market 0-5\nshot market 7-7"
+  parsed = parse("\u{feff}" + header + shots)
+  expect parsed == Film {
+    rate: Rate { pictures: 24, seconds: 1 },
+    pool: 1_000_000_000,
+    drives: [Drive { name: "usb", bytes_per_second: 90_000_000, seek: 14_000_000 }],
+    clips: [Clip { name: "market", frame_bytes: 6_000_000 }],
+    files: [File { clip: 0, drive: 0, first: 0, last: max_frames }],
+    shots: [
+      Shot { clip: 0, first: 10, length: 10, start: 0 },
+      Shot { clip: 0, first: 0, length: 6, start: 6 },
+      Shot { clip: 0, first: 7, length: 1, start: 12 },
+    ],
+  }
+
+  expect parsed.length() == 13
+}
+
+test after_header {
+  "fade 3"                   => `5: expected rate, pool, drive, clip, shot or dissolve, but found "fade"`
+  "shot market"              => `5: expected a line like "shot CLIP FIRST-LAST"`
+  "rate 25"                  => "5: the rate is given twice"
+  "pool 2GB"                 => "5: the pool is given twice"
+  "drive usb 1GB/s seek 0ms" => "5: there's already a drive named usb"
+  "drive ssd 0MB/s seek 0ms" => `5: expected a speed such as 90MB/s, but found "0MB/s"`
+  "drive ssd 1GB/s seek 3"   => `5: expected a time such as 14ms, but found "3"`
+  "clip market 1MB on usb"   => "5: there's already a clip named market"
+  "clip feast 1MB on ssd"    => "5: no drive named ssd is listed above"
+  "shot feast 0-9"           => "5: no clip named feast is listed above"
+  "shot market 9"            => `5: expected frames such as 100-147, but found "9"`
+  "shot market 9-8"          => "5: the frames 9-8 run backward"
+  "shot market 0-x"          => `5: expected a frame number from 0 to 2000000000, but found "x"`
+  "shot market 0-2000000000" => "5: the shots have more than 2,000,000,000 frames in all"
+  ""                         => "0: the timeline has no shots"
+}
+
+test "a dissolve needs two shots that are long enough" {
+  shot = "shot market 0-9\n"
+  expect after_header("dissolve 1") == "5: a dissolve must follow a shot"
+  expect after_header("{shot}dissolve 1\ndissolve 1") == "7: a dissolve must follow a shot"
+  expect after_header("{shot}dissolve 1\n\n") == "6: a dissolve must lead into a shot"
+  expect after_header("{shot}dissolve 10\n{shot}") == "accepted"
+  expect after_header("{shot}dissolve 3\nshot market 0-1")
+    == "7: this shot is shorter than the dissolve that leads into it"
+  expect after_header("{shot}dissolve 6\n{shot}dissolve 4\n{shot}") == "accepted"
+  expect after_header("{shot}dissolve 6\n{shot}dissolve 5\n{shot}")
+    == "8: the shot before this dissolve has only 4 frames left for it"
+}
+
+test "the rate and the pool are required" {
+  expect refusal("") == `0: the timeline needs a line like "rate 24"`
+  expect refusal("rate 24") == `0: the timeline needs a line like "pool 512MB"`
+}
+
+test "times that the planner couldn't add up are refused" {
+  extreme = "drive tape 1B/s seek 9000000000s\nclip huge 1000000TB on tape\nshot huge 1-2000000000"
+  expect after_header(extreme)
+    == "0: at these sizes and speeds, the film could take over a century to play"
+}
