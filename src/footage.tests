@@ -1,0 +1,26 @@
+import ./samples { Sketch }
+
+test "overlapping shots share their ids" {
+  shots = "shot b 7-8\nshot a 5-7\ndissolve 1\nshot a 6-6\nshot a 7-8"
+  footage = expand(samples.on_one_drive("1GB", "50MB/s seek 10ms", shots))
+  expect footage.frames.map(frame => frame.number) == [5, 6, 7, 8, 7, 8]
+  expect footage.pictures.map(picture => picture.frames)
+    == [[4, 4], [5, 5], [0, 0], [1, 1], [2, 1], [2, 2], [3, 3]]
+  expect footage.cost(4)
+    == Cost { drive: 0, bytes: 1_000_000, seek: 10_000_000, transfer: 20_000_000 }
+}
+
+test "each picture has the frames of the shots that cover it" (sketch: Sketch) {
+  film = sketch.film()
+  footage = expand(film)
+  sources = footage.frames.map(frame => (Int(film.files[frame.file].clip), Int(frame.number)))
+  expect sources.is_sorted() and Set.of(sources).size == sources.size
+  expect footage.pictures.size == film.length()
+  expect footage.pictures.sum(picture => picture.duration) == film.rate.due(film.length())
+  for position, picture in footage.pictures {
+    wanted = samples.frames_at(film, position)
+    expect wanted.size <= 2
+    expect sources[picture.frames[0]] == wanted.first()
+    expect sources[picture.frames[1]] == wanted.last()
+  }
+}
