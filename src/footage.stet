@@ -36,6 +36,10 @@ pub fn expand(film: Film) -> Footage {
 
 pub fn Footage.cost(self, frame: FrameId) -> read Cost { @costs[@frames[frame].file] }
 
+pub fn Picture.frame_count(self) -> Int {
+  if @frames[0] == @frames[1] { 1 } else { 2 }
+}
+
 // Whether a drive that has just read `earlier` can read `later` with no seek.
 pub fn Frame.follows(self, earlier: Frame) -> Bool {
   @file == earlier.file and @number == earlier.number + 1

@@ -1,0 +1,26 @@
+// Makes the plan for a film.
+import ./film { Film }
+import ./footage { Footage }
+import ./loads
+import ./plan { Plan }
+import ./playback
+
+// The film's largest picture, which doesn't fit in the pool.
+pub data PoolTooSmall { position: Int, bytes: Int }
+
+pub fn make(film: Film) -> Plan {
+  expanded = footage.expand(film)
+  require_room(film, expanded)
+  chosen = loads.choose(expanded)
+  playback.simulate(film, expanded, chosen, chosen.in_display_order())
+}
+
+fn require_room(film: Film, expanded: Footage) {
+  var largest = PoolTooSmall { position: 0, bytes: 0 }
+  for position, picture in expanded.pictures {
+    bytes = picture.frames[..picture.frame_count()].sum(frame => expanded.cost(frame).bytes)
+    if bytes > largest.bytes { largest = PoolTooSmall { position, bytes } }
+  }
+
+  if largest.bytes > film.pool { fail largest }
+}
