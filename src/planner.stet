@@ -4,15 +4,20 @@ import ./footage { Footage }
 import ./loads
 import ./plan { Plan }
 import ./playback
+import ./rules
 
 // The film's largest picture, which doesn't fit in the pool.
 pub data PoolTooSmall { position: Int, bytes: Int }
 
 pub fn make(film: Film) -> Plan {
+  claim if succeeds { rules.is_safe(film, result) }
+
   expanded = footage.expand(film)
   require_room(film, expanded)
   chosen = loads.choose(expanded)
-  playback.simulate(film, expanded, chosen, chosen.in_display_order())
+  made = playback.simulate(film, expanded, chosen, chosen.in_display_order())
+  if not rules.check(film, made) { panic("the planner made an unsafe plan") }
+  made
 }
 
 fn require_room(film: Film, expanded: Footage) {

@@ -1,0 +1,261 @@
+// What it means for a plan to be safe, and a check that's proved to accept only such plans.
+//
+// The check reads just the film and the plan, and none of the planner's tables. So the planner can
+// be changed freely, and at worst its plan is rejected.
+import ./film { ByteCount, Film, Shot, second }
+import ./plan { Plan, Read, Showing }
+
+pub spec fn is_safe(film: Film, plan: Plan) -> Bool {
+  reads_exist(film, plan.reads)
+    and stays_within_pool(film, plan.reads)
+    and obeys_drives(film, plan.reads)
+    and supplies_every_shot(film, plan)
+    and shows_in_turn(film, plan.showings)
+}
+
+// Every read is of a frame that its file has, and the frame is kept until it has been read.
+spec fn reads_exist(film: Film, reads: [Read]) -> Bool {
+  every read in reads { exists(film, read) }
+}
+
+spec fn exists(film: Film, read: Read) -> Bool {
+  film.files.get(read.file) is some(file)
+    and file.clip < film.clips.size
+    and file.drive < film.drives.size
+    and file.first <= read.number <= file.last
+    and 0 <= read.start <= read.ready <= read.discard
+}
+
+spec fn size_of(film: Film, read: Read) -> Int {
+  file = film.files.get(read.file) else return 0
+  clip = film.clips.get(file.clip) else return 0
+  clip.frame_bytes
+}
+
+spec fn bytes_held(film: Film, reads: [Read], time: Int) -> Int {
+  reads.sum(read => if read.start <= time < read.discard { size_of(film, read) } else { 0 })
+}
+
+spec fn stays_within_pool(film: Film, reads: [Read]) -> Bool {
+  every time: Int { bytes_held(film, reads, time) <= film.pool }
+}
+
+spec fn drive_of(film: Film, read: Read) -> Int {
+  file = film.files.get(read.file) else return -1
+  file.drive
+}
+
+// The last of these reads that uses the drive.
+spec fn latest_on(film: Film, reads: [Read], drive: Int) -> Read? {
+  last = reads.last() else return none
+  if drive_of(film, last) == drive { last } else { latest_on(film, reads[..reads.size - 1], drive) }
+}
+
+// The read waits for the drive's previous one, and is allowed time for its transfer and any seek.
+spec fn has_enough_time(film: Film, previous: Read?, read: Read) -> Bool {
+  drive = film.drives.get(drive_of(film, read)) else return false
+  if previous is some(earlier) and read.start < earlier.ready { return false }
+  is_next = previous is some(earlier)
+    and earlier.file == read.file
+    and Int(earlier.number) + 1 == read.number
+  seek = if is_next { 0 } else { drive.seek }
+  (read.ready - read.start - seek) * drive.bytes_per_second >= size_of(film, read) * second
+}
+
+spec fn obeys_drives(film: Film, reads: [Read]) -> Bool {
+  every index in 0..reads.size {
+    has_enough_time(
+      film,
+      latest_on(film, reads[..index], drive_of(film, reads[index])),
+      reads[index],
+    )
+  }
+}
+
+pub spec fn due(film: Film, position: Int) -> Int {
+  position * film.rate.seconds * second / film.rate.pictures
+}
+
+// The read holds the shot's frame for all the time that the picture at this position is shown.
+spec fn supplies(film: Film, plan: Plan, read: Read, shot: Shot, position: Int) -> Bool {
+  showing = plan.showings.get(position) else return false
+  file = film.files.get(read.file) else return false
+  file.clip == shot.clip
+    and read.number == shot.first + position - shot.start
+    and read.ready <= showing.time
+    and showing.time + due(film, position + 1) - due(film, position) <= read.discard
+}
+
+spec fn is_supplied(film: Film, plan: Plan, shot: Shot, position: Int) -> Bool {
+  any read in plan.reads { supplies(film, plan, read, shot, position) }
+}
+
+// Both shots of a dissolve cover its positions, so this puts their frames in the pool together.
+spec fn supplies_every_shot(film: Film, plan: Plan) -> Bool {
+  every shot in film.shots {
+    every position in shot.start..shot.start + shot.length {
+      is_supplied(film, plan, shot, position)
+    }
+  }
+}
+
+// No picture is cut short by the next.
+spec fn shows_in_turn(film: Film, showings: [Showing]) -> Bool {
+  every position in 1..showings.size {
+    showings[position].time - showings[position - 1].time
+      >= due(film, position) - due(film, position - 1)
+  }
+}
+
+pub fn check(film: Film, plan: Plan) -> Bool {
+  claim if result { is_safe(film, plan) }
+
+  check_reads(film, plan.reads)
+    and check_pool(film, plan.reads)
+    and check_drives(film, plan.reads)
+    and check_shots(film, plan)
+    and check_showings(film, plan.showings)
+}
+
+fn check_reads(film: Film, reads: [Read]) -> Bool {
+  claim result == reads_exist(film, reads)
+
+  reads.all(read => {
+    file = film.files.get(read.file) else return false
+    file.clip < film.clips.size
+      and file.drive < film.drives.size
+      and file.first <= read.number <= file.last
+      and 0 <= read.start <= read.ready <= read.discard
+  })
+}
+
+// The bytes that the pool gains at some time, or loses if they're negative.
+data Change { time: Int, bytes: Int }
+
+spec fn total_by(changes: [Change], time: Int) -> Int {
+  changes.sum(change => if change.time <= time { change.bytes } else { 0 })
+}
+
+fn check_pool(film: Film, reads: [Read]) -> Bool {
+  proved require reads_exist(film, reads)
+  claim if result { stays_within_pool(film, reads) }
+
+  var changes = List<Change>()
+  for index, read in reads {
+    invariant every time: Int {
+      total_by(changes, time) == bytes_held(film, reads[..index], time)
+    }
+
+    bytes = film.clips[film.files[read.file].clip].frame_bytes
+    changes.push(Change { time: read.start, bytes })
+    changes.push(Change { time: read.discard, bytes: -bytes })
+  }
+
+  changes.sort_by_int(change => change.time)
+  never_exceeds(changes, film.pool)
+}
+
+fn never_exceeds(changes: [Change], limit: ByteCount) -> Bool {
+  proved require every i in 0..changes.size {
+    every j in 0..i { changes[j].time <= changes[i].time }
+  }
+
+  claim if result {
+    every time: Int { total_by(changes, time) <= limit }
+  }
+
+  var total = i128(0)
+  for index, change in changes {
+    invariant every time: Int {
+      if index > 0 and time >= changes[index - 1].time {
+        total_by(changes[..index], time) == total
+      } else {
+        total_by(changes[..index], time) <= limit
+      }
+    }
+
+    invariant if index == 0 { total == 0 }
+
+    // Changes at one time count together, so the total is tested when the time moves on.
+    if total > limit and changes[index - 1].time < change.time { return false }
+    total += change.bytes
+  }
+
+  total <= limit
+}
+
+fn check_drives(film: Film, reads: [Read]) -> Bool {
+  proved require reads_exist(film, reads)
+  claim if result { obeys_drives(film, reads) }
+
+  var latest = List<Read?>.filled(film.drives.size, none)
+  for index, read in reads {
+    invariant latest.size == film.drives.size
+    invariant every drive in 0..latest.size {
+      latest[drive] == latest_on(film, reads[..index], drive)
+    }
+
+    invariant obeys_drives(film, reads[..index])
+
+    drive = film.files[read.file].drive
+    if not check_timing(film, latest[drive], read) { return false }
+    latest[drive] = read
+  }
+
+  true
+}
+
+fn check_timing(film: Film, previous: Read?, read: Read) -> Bool {
+  proved require exists(film, read)
+  claim result == has_enough_time(film, previous, read)
+
+  file = film.files[read.file]
+  drive = film.drives[file.drive]
+  var transfer = i128(read.ready) - read.start - drive.seek
+  if previous is some(earlier) {
+    if read.start < earlier.ready { return false }
+    if earlier.file == read.file and Int(earlier.number) + 1 == read.number {
+      transfer += drive.seek
+    }
+  }
+
+  transfer * drive.bytes_per_second >= i128(film.clips[file.clip].frame_bytes) * second
+}
+
+fn check_shots(film: Film, plan: Plan) -> Bool {
+  claim if result { supplies_every_shot(film, plan) }
+
+  for shot in film.shots {
+    for position in shot.start..shot.end() {
+      if not check_frame(film, plan, shot, position) { return false }
+    }
+  }
+
+  true
+}
+
+fn check_frame(film: Film, plan: Plan, shot: Shot, position: Size) -> Bool {
+  claim if result { is_supplied(film, plan, shot, position) }
+
+  showing = plan.showings.get(position) else return false
+  end = i128(showing.time) + film.rate.due(position + 1) - film.rate.due(position)
+  for index in showing.reads {
+    read = plan.reads.get(index) else return false
+    file = film.files.get(read.file) else return false
+    is_wanted = file.clip == shot.clip and read.number == shot.first + position - shot.start
+    if is_wanted and read.ready <= showing.time and end <= read.discard { return true }
+  }
+
+  false
+}
+
+fn check_showings(film: Film, showings: [Showing]) -> Bool {
+  claim if result { shows_in_turn(film, showings) }
+
+  for position in 1..showings.size {
+    gap = i128(showings[position].time) - showings[position - 1].time
+    if gap < film.rate.due(position) - film.rate.due(position - 1) { return false }
+  }
+
+  true
+}

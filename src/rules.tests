@@ -1,0 +1,60 @@
+import ./planner
+import ./samples { Sketch, on_one_drive }
+
+// The pool holds two frames, and the plan has no time or room to spare. The reads are of a0, a1, b7
+// and b8, and the second picture is the dissolve.
+fn tight_film() -> Film {
+  on_one_drive("2MB", "50MB/s seek 50ms", "shot a 0-1\ndissolve 1\nshot b 7-8")
+}
+
+fn accepts(change: fn(edit Plan)) -> Bool {
+  var changed = planner.make(tight_film())
+  change(edit changed)
+  check(tight_film(), changed)
+}
+
+test "the unchanged plan is accepted" {
+  expect accepts((edit _plan) => {})
+}
+
+test "a pool that overflows for one nanosecond, or by one byte, is rejected" {
+  expect not accepts((edit changed) => changed.reads[0].discard += 1)
+  expect not check(Film { ..tight_film(), pool: 1_999_999 }, planner.make(tight_film()))
+}
+
+test "a frame that's discarded early or shown early is rejected" {
+  index = each(0..4)
+  expect not accepts((edit changed) => changed.reads[index].discard -= 1)
+  expect not accepts((edit changed) => changed.showings[2].time -= 1)
+}
+
+test "a dissolve that lacks either frame is rejected" {
+  only = u32(each(1, 2))
+  expect not accepts((edit changed) => changed.showings[1].reads = [only, only])
+}
+
+test "a read that's too quick, or overlaps another on its drive, is rejected" {
+  index = each(0..4)
+  expect not accepts((edit changed) => changed.reads[index].ready -= 1)
+  expect not accepts((edit changed) => changed.reads[1].start -= 1)
+}
+
+test "a wrong or missing frame is rejected" {
+  expect not accepts((edit changed) => changed.reads[0].file = 2)
+  expect not accepts((edit changed) => changed.reads[0].file = 3)
+  expect not accepts((edit changed) => changed.reads.truncate(3))
+  expect not accepts((edit changed) => changed.showings.truncate(2))
+  expect not accepts((edit changed) => for edit read in changed.reads { read.number += 1 })
+}
+
+test "a picture that's cut short by the next is rejected" {
+  roomy = on_one_drive("1GB", "50MB/s seek 50ms", "shot a 0-1")
+  var changed = planner.make(roomy)
+  changed.showings[1].time -= 1
+  expect not check(roomy, changed)
+}
+
+// The claims allow a check that rejects everything, and a planner that always panics.
+test "every film gets a plan that's accepted" (sketch: Sketch) {
+  expect check(sketch.film(), planner.make(sketch.film()))
+}
