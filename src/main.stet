@@ -4,7 +4,11 @@
 import cli
 import io
 import system
+import ./planner
+import ./report
+import ./stalls
 import ./timeline
+import ./units
 
 // Plans the disk reads for an edited film, and reports where its playback would stall.
 data Options {
@@ -13,6 +17,8 @@ data Options {
 
 Options is cli.Cli { timeline as "TIMELINE" }
 
+const smooth = 0
+const stalled = 1
 const bad_input = 2
 const output_lost = 3
 
@@ -32,9 +38,19 @@ fn main() -> u8 {
     return report_error(bad_input, place + e.message)
   }
 
-  io.with_stdout(add => add("{film.length().with_noun("picture")}\n")) catch e {
+  plan = planner.make(film) catch e {
+    place = units.timecode(film.rate, e.position)
+    needs = "the picture at {place} needs {e.bytes.with_noun("byte")}"
+    return report_error(bad_input, "{needs}, but the pool has {film.pool.with_commas()}")
+  }
+
+  found = stalls.find(film, plan)
+  io.with_stdout(add => {
+    add(report.summary(film, plan))
+    add("\n" + report.verdict(film, plan, found))
+  }) catch e {
     return report_error(output_lost, "the output is incomplete: {e.text()}")
   }
 
-  0
+  if found.is_empty() { smooth } else { stalled }
 }

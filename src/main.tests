@@ -21,8 +21,9 @@ fn refused(message: Str) -> CommandResult {
 
 test "the timeline comes from a file or from standard input" with scenarios {
   with_tool(() => {
-    expected = CommandResult { stdout: "90 pictures\n" }
-    expect run_command("easy") == expected
+    expected = run_command("easy")
+    expect expected.exit_code == 0 and expected.stderr == ""
+    expect expected.stdout.ends_with("\nSmooth: the film plays without a stall.\n")
     expect run_command("", input: easy) == expected
     expect run_command("-", input: easy) == expected
   })
@@ -34,7 +35,36 @@ test "input that can't be used exits with 2" with scenarios {
     expect run_command("", input: "\nshot a 0-1")
       == refused("line 2: no clip named a is listed above")
     expect run_command("", input: "rate 24\npool 1GB") == refused("the timeline has no shots")
+    expect run_command("", input: easy.replace("10MB", "1.5MB"))
+      == refused("the picture at 00:00:01:15 needs 2,000,000 bytes, but the pool has 1,500,000")
     scenarios.write_file("binary", [u8(0xff)])
     expect run_command("binary") == refused("the timeline isn't UTF-8 text")
   })
+}
+
+// A frame takes 20ms to transfer and 40ms to show, so the second seek makes its frame 30ms late.
+const one_stall = """
+  rate 25
+  pool 2MB
+  drive usb 50MB/s seek 50ms
+  clip market 1MB on usb
+  clip feast 1MB on usb
+  shot market 0-2
+  shot feast 7-8
+  """
+
+test "a film that stalls exits with 1, and its report says where" with scenarios {
+  stdout = """
+    Film:   5 pictures in 2 shots, 00:00:00:05 long
+    Reads:  5 frames (5MB) with 2 seeks
+    Pool:   2MB, filled for 90ms before playback
+
+    Not smooth: 1 stall, 30ms in all.
+    from         to           shot  clip   stalls  lost
+    00:00:00:03  00:00:00:03     2  feast       1  30ms
+
+    """
+  with_tool(
+    () => expect run_command("", input: one_stall) == CommandResult { exit_code: 1, stdout }
+  )
 }

@@ -107,6 +107,25 @@ spec fn shows_in_turn(film: Film, showings: [Showing]) -> Bool {
   }
 }
 
+// Every picture appears exactly when it's due, counting from the first.
+pub spec fn keeps_time(film: Film, showings: [Showing]) -> Bool {
+  every position in 0..showings.size {
+    showings[position].time == showings[0].time + due(film, position)
+  }
+}
+
+// What "smooth" means to the viewer: each frame is there for all of its own slot on the clock.
+pub proof fn smooth_means_no_waiting(film: Film, plan: Plan, shot: Shot, position: Int) {
+  require is_safe(film, plan), keeps_time(film, plan.showings)
+  require film.shots.has(shot), shot.start <= position < shot.start + shot.length
+  claim any read in plan.reads {
+    film.files[read.file].clip == shot.clip
+      and read.number == shot.first + position - shot.start
+      and read.ready <= plan.showings[0].time + due(film, position)
+      and plan.showings[0].time + due(film, position + 1) <= read.discard
+  }
+}
+
 pub fn check(film: Film, plan: Plan) -> Bool {
   claim if result { is_safe(film, plan) }
 

@@ -56,3 +56,27 @@ pub fn parse_rate(text: Str) -> Rate? {
 
   Rate { pictures: try RateTerm.of(pictures), seconds: try RateTerm.of(seconds) }
 }
+
+// Writes a size to the nearest tenth of its unit.
+pub fn size_text(bytes: i128) -> Text {
+  unit = ["TB", "GB", "MB", "kB"].first_where(name => bytes_in(name) is some(n) and n <= bytes)
+    else return "{bytes}B"
+  scale = bytes_in(unit) else panic("the unit was just found")
+  tenths = (bytes * 10 + scale / 2) / scale
+  if tenths % 10 == 0 { "{tenths / 10}{unit}" } else { "{tenths / 10}.{tenths % 10}{unit}" }
+}
+
+// Rounds up, so that the shortest stall doesn't read as none.
+pub fn time_text(nanoseconds: Int) -> Text {
+  ms = nanoseconds.ceil_div(1_000_000)
+  if ms < 1000 { "{ms}ms" } else { "{ms / 1000}.{(ms % 1000).zero_pad(3)}s" }
+}
+
+// Writes a position as hours, minutes, seconds and pictures. At a fractional rate this is non-drop
+// timecode, which counts 24 pictures to the second at 23.976.
+pub fn timecode(rate: Rate, position: Int) -> Text {
+  per_second = rate.pictures.ceil_div(rate.seconds)
+  seconds = position / per_second
+  parts = [seconds / 3600, seconds / 60 % 60, seconds % 60, position % per_second]
+  parts.map(part => part.zero_pad(2)).join(":")
+}

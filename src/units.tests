@@ -34,3 +34,21 @@ test parse_rate {
   "0"          => none
   "24/0"       => none
 }
+
+test size_text {
+  999           => "999B"
+  1_000         => "1kB"
+  1_250_000     => "1.3MB"
+  4_000_000_000 => "4GB"
+}
+
+test time_text {
+  1             => "1ms"
+  999_000_000   => "999ms"
+  2_050_000_000 => "2.050s"
+}
+
+test timecode {
+  Rate { pictures: 25, seconds: 1 }, 93_079   => "01:02:03:04"
+  Rate { pictures: 24000, seconds: 1001 }, 47 => "00:00:01:23"
+}

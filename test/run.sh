@@ -26,7 +26,7 @@ clip market 1MB on usb
 shot market 0-49
 END
 expect_exit 0 "$PROGRAM" film
-expect_text out '50 pictures'
+expect_text out 'Smooth'
 
 expect_exit 2 "$PROGRAM" missing
 expect_text err 'no such file or folder'
