@@ -1,4 +1,4 @@
-// Decides which reads a film needs.
+// Decides which reads a film needs, by choosing the frames to keep for their next showing.
 import ./footage { Footage, FrameId }
 
 // A frame that's read once, and stays in the pool from picture `first` to picture `last`.
@@ -9,15 +9,37 @@ pub data Loads {
   by_picture: List<[u32; 2]>,  // the loads that supply each picture's frames
 }
 
-pub fn choose(footage: Footage) -> Loads {
+// Keeps a frame for its next showing if all the frames from its last showing until then fit in
+// `reach` bytes. That's what a least-recently-used cache of that size would keep. So if `reach` is
+// no more than the pool, the kept frames always fit in the pool beside the picture on the screen.
+pub fn choose(footage: Footage, reach: Int) -> Loads {
   var loads = Loads { all: [], by_picture: [] }
+  var latest = List<u32?>.filled(footage.frames.size, none)  // each frame's latest load
+
+  // The frames of the pictures from `oldest` on take up `recent_bytes`.
+  var oldest = 0, recent_bytes = 0
   for position, picture in footage.pictures {
-    first = loads.all.size
-    for frame in picture.frames[..picture.frame_count()] {
-      loads.all.push(Load { frame, first: u32(position), last: u32(position) })
+    var suppliers = [u32(0); 2]
+    for layer, frame in picture.frames {
+      if latest[frame] is some(load) and loads.all[load].last >= oldest {
+        loads.all[load].last = u32(position)
+        suppliers[layer] = load
+      } else {
+        suppliers[layer] = u32(loads.all.size)
+        latest[frame] = suppliers[layer]
+        loads.all.push(Load { frame, first: u32(position), last: u32(position) })
+        recent_bytes += footage.cost(frame).bytes
+      }
     }
 
-    loads.by_picture.push([u32(first), u32(loads.all.size - 1)])
+    loads.by_picture.push(suppliers)
+    while recent_bytes > reach {
+      loads.each_ending_at(
+        oldest,
+        load => recent_bytes -= footage.cost(loads.all[load].frame).bytes,
+      )
+      oldest += 1
+    }
   }
 
   loads

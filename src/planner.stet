@@ -14,7 +14,7 @@ pub fn make(film: Film) -> Plan {
 
   expanded = footage.expand(film)
   require_room(film, expanded)
-  chosen = loads.choose(expanded)
+  chosen = loads.choose(expanded, film.pool)
   made = playback.simulate(film, expanded, chosen, chosen.in_display_order())
   if not rules.check(film, made) { panic("the planner made an unsafe plan") }
   made
