@@ -1,4 +1,5 @@
 // Makes the plan for a film.
+import ./backward
 import ./film { Film }
 import ./footage { Footage }
 import ./loads
@@ -15,7 +16,8 @@ pub fn make(film: Film) -> Plan {
   expanded = footage.expand(film)
   require_room(film, expanded)
   chosen = loads.choose(expanded, film.pool)
-  made = playback.simulate(film, expanded, chosen, chosen.in_display_order())
+  order = backward.order_reads(film, expanded, chosen, film.pool / 2)
+  made = playback.simulate(film, expanded, chosen, order)
   if not rules.check(film, made) { panic("the planner made an unsafe plan") }
   made
 }
