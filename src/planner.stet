@@ -10,16 +10,41 @@ import ./rules
 // The film's largest picture, which doesn't fit in the pool.
 pub data PoolTooSmall { position: Int, bytes: Int }
 
+// Kept frames and large groups save work, but take room that prefetching may need, so the later
+// strategies give them up. The last is what a player with no planner would do.
+table Strategy  | keeps_repeats: Bool | eighths_for_grouping: Int? {
+  large_groups  | true                | 4
+  small_groups  | true                | 1
+  prompt        | true                | 0
+  no_repeats    | false               | 0
+  display_order | false               | none
+}
+
+// Returns the first smooth plan that a strategy gives, or else the one that loses the least time.
 pub fn make(film: Film) -> Plan {
   claim if succeeds { rules.is_safe(film, result) }
 
   expanded = footage.expand(film)
   require_room(film, expanded)
-  chosen = loads.choose(expanded, film.pool)
-  order = backward.order_reads(film, expanded, chosen, film.pool / 2)
-  made = playback.simulate(film, expanded, chosen, order)
-  if not rules.check(film, made) { panic("the planner made an unsafe plan") }
-  made
+  var best = attempt(film, expanded, Strategy.all[0])
+  for strategy in Strategy.all[1..] {
+    if best.stall_time == 0 { break }
+    other = attempt(film, expanded, strategy)
+    if other.stall_time < best.stall_time { best = other }
+  }
+
+  if not rules.check(film, best) { panic("the planner made an unsafe plan") }
+  best
+}
+
+fn attempt(film: Film, expanded: Footage, strategy: Strategy) -> Plan {
+  chosen = loads.choose(expanded, if strategy.keeps_repeats { film.pool } else { 0 })
+  order = match strategy.eighths_for_grouping {
+    some(eighths) => backward.order_reads(film, expanded, chosen, film.pool * eighths / 8)
+    none => chosen.in_display_order()
+  }
+
+  playback.simulate(film, expanded, chosen, order)
 }
 
 fn require_room(film: Film, expanded: Footage) {

@@ -1,4 +1,4 @@
-import ./samples { on_one_drive }
+import ./samples { Sketch, on_one_drive }
 
 const ms = 1_000_000
 
@@ -25,4 +25,81 @@ test "the pool has to hold both frames of a dissolve" {
   }
 
   expect make(on_one_drive("2MB", "50MB/s seek 10ms", shots)).showings.size == 4
+}
+
+test "a loop that fits in the pool is read once" {
+  made = make(on_one_drive("10MB", "1MB/s seek 1s", "shot a 0-9\n".repeat(20)))
+  expect made.reads.size == 10 and made.seeks == 1 and made.stall_time == 0
+}
+
+test "large groups give way when prefetching needs their room" {
+  shots = "shot c 20-34\nshot b 10-26\ndissolve 14\nshot a 0-20\nshot a 10-23"
+  film = on_one_drive("9MB", "40MB/s seek 0ms", shots)
+  expect attempt(film, footage.expand(film), :large_groups).stall_time > 0
+  expect make(film).stall_time == 0
+}
+
+test "kept frames give way when prefetching needs their room" {
+  shots = "shot c 0-12\ndissolve 8\nshot c 0-17\nshot a 10-24\nshot c 20-37"
+  film = on_one_drive("9MB", "100MB/s seek 70ms", shots)
+  expect attempt(film, footage.expand(film), :prompt).stall_time > 0
+  expect make(film).stall_time == 0
+}
+
+data PlainRead { position: Int, clip: Int, number: Int, bytes: Int, drive: Int, ready: Int }
+
+// A plain player, which reads in display order as far ahead as fits. Returns when each picture
+// appears.
+fn plain_times(film: Film) -> List<Int> {
+  var wanted = List<PlainRead>()
+  for position in 0..film.length() {
+    for (clip, number) in Set.of(samples.frames_at(film, position)) {
+      bytes = film.clips[clip].frame_bytes
+      wanted.push(PlainRead {
+        position,
+        clip,
+        number,
+        bytes,
+        drive: film.files[clip].drive,
+        ready: 0,
+      })
+    }
+  }
+
+  var started = List<PlainRead>(), times = List<Int>(), now = 0
+  for position in 0..film.length() {
+    for next in wanted[started.size..] {
+      held = started.sum(read => if read.position >= position { read.bytes } else { 0 })
+      if held + next.bytes > film.pool { break }
+      drive = film.drives[next.drive]
+      before = started.last_where(read => read.drive == next.drive)
+      is_next = before?.clip == next.clip and before?.number == next.number - 1
+      seek = if is_next { 0 } else { drive.seek }
+      transfer = (next.bytes * 1_000_000_000).ceil_div(drive.bytes_per_second)
+      ready = max(now, before?.ready else 0) + seek + transfer
+      started.push(PlainRead { ..next, ready })
+    }
+
+    for read in started {
+      if position == 0 or read.position == position { now = max(now, read.ready) }
+    }
+
+    times.push(now)
+    now += film.rate.due(position + 1) - film.rate.due(position)
+  }
+
+  times
+}
+
+test "playback matches a plain player, and the plan never loses more time" (sketch: Sketch) {
+  film = sketch.film()
+  plain = plain_times(film)
+  unplanned = attempt(film, footage.expand(film), :display_order)
+  expect unplanned.showings.map(showing => showing.time) == plain
+  expect make(film).stall_time <= plain[plain.size - 1] - plain[0] - film.rate.due(plain.size - 1)
+}
+
+test "every strategy gives a safe plan" (sketch: Sketch, strategy: Strategy) {
+  film = sketch.film()
+  expect rules.check(film, attempt(film, footage.expand(film), strategy))
 }
