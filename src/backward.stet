@@ -12,13 +12,25 @@ import ./film { Film }
 import ./footage { Cost, Footage, FrameId }
 import ./loads { Loads }
 
+// Both are amounts of the pool, in bytes.
+pub data Tuning {
+  patience: Int,  // Up to this, a drive may save a seek by waiting for a neighboring frame.
+  crowded: Int,   // Above this, a drive takes its largest group next, and not its oldest.
+}
+
 type Phase = waiting | transferring | seeking | finished
 
 data Drive {
-  queue: List<u32> = [],  // its loads by first picture, among them some that are placed already
-  load: u32 = 0,          // the one that it's waiting for or working on
+  queue: List<u32> = [],  // its loads by first picture, among them some that it has taken up
+  backlog: Heap<Group> = Heap(),  // the groups that it could take up, and some that it has
+  load: u32 = 0,  // the one that it's waiting for or working on
   phase: Phase = :finished,
 }
+
+// A load whose picture has passed, and the bytes of it and its passed neighbors above.
+data Group { load: u32, bytes: Int }
+
+fn is_larger(a: Group, b: Group) -> Bool { (a.bytes, a.load) > (b.bytes, b.load) }
 
 // The end of a transfer or a seek.
 data Event { time: Int, drive: Size }
@@ -28,10 +40,11 @@ fn is_sooner(a: Event, b: Event) -> Bool { a.time < b.time }
 type Rewinder {
   footage: read Footage,
   loads: read Loads,
-  patience: Int,
+  tuning: Tuning,
   entered: List<Int>,        // by position: the bytes of the loads that are shown there or later
   unplaced: List<u32?>,      // by frame: its latest load that no drive has taken up yet
   earlier: List<u32?> = [],  // by load: the previous load of the same frame
+  group_bytes: List<Int>,    // by load: its Group's bytes, or 0
   drives: List<Drive>,
   events: Heap<Event> = Heap(),
   now: Int = 0,
@@ -40,12 +53,11 @@ type Rewinder {
   order: List<u32> = [],  // last read first
 }
 
-// Returns every load, in the order that the reads should start. To save a seek, a drive may wait
-// for a neighboring frame while the pool holds up to `patience` bytes.
-pub fn order_reads(film: Film, footage: Footage, loads: Loads, patience: Int) -> List<u32> {
-  require patience <= film.pool
+// Returns every load, in the order that the reads should start.
+pub fn order_reads(film: Film, footage: Footage, loads: Loads, tuning: Tuning) -> List<u32> {
+  require tuning.patience <= film.pool
 
-  var rewinder = Rewinder(film, footage, loads, patience)
+  var rewinder = Rewinder(film, footage, loads, tuning)
   for position, picture in reverse footage.pictures {
     while rewinder.entered[position] - rewinder.freed > film.pool { rewinder.run_next_event() }
     rewinder.run_until(rewinder.now + picture.duration)
@@ -57,11 +69,12 @@ pub fn order_reads(film: Film, footage: Footage, loads: Loads, patience: Int) ->
   take rewinder.order
 }
 
-fn Rewinder.new(film: Film, footage: Footage, loads: Loads, patience: Int) -> Rewinder {
+fn Rewinder.new(film: Film, footage: Footage, loads: Loads, tuning: Tuning) -> Rewinder {
   var rewinder = Rewinder {
     footage,
     loads,
-    patience,
+    tuning,
+    group_bytes: List.filled(loads.all.size, 0),
     entered: List.filled(footage.pictures.size, 0),
     unplaced: List<u32?>.filled(footage.frames.size, none),
     drives: List.filled(film.drives.size, Drive {}),
@@ -85,12 +98,32 @@ fn Rewinder.new(film: Film, footage: Footage, loads: Loads, patience: Int) -> Re
 
 fn Rewinder.cost(self, load: u32) -> Cost { @footage.cost(@loads.all[load].frame) }
 
-// Rewinds past a picture, and wakes any drive that was waiting for one of its frames.
+// Rewinds past a picture, and offers its frames to their drives.
 fn Rewinder.pass(edit self, position: Int) {
   @passed = position
-  for load in @loads.by_picture[position] {
+  suppliers = @loads.by_picture[position]
+  for load in suppliers[..@footage.pictures[position].frame_count()] {
     drive = @cost(load).drive
     if @drives[drive].phase is :waiting { @start_if_passed(drive) }
+    if @loads.all[load].first == position and not @is_taken(load) { @add_to_backlog(drive, load) }
+  }
+}
+
+fn Rewinder.add_to_backlog(edit self, drive: Size, load: u32) {
+  var bytes = @cost(load).bytes
+  if @frame_above(load) is some(frame) and @unplaced[frame] is some(above) {
+    bytes += @group_bytes[above]
+  }
+
+  @group_bytes[load] = bytes
+  @drives[drive].backlog.push(Group { load, bytes }, is_larger)
+}
+
+fn Rewinder.largest_group(edit self, drive: Size) -> u32? {
+  loop {
+    group = try @drives[drive].backlog.peek()
+    if not @is_taken(group.load) { return @unplaced[@loads.all[group.load].frame] }
+    @drives[drive].backlog.pop(is_larger)
   }
 }
 
@@ -122,10 +155,19 @@ fn Rewinder.place(edit self, load: u32) {
   @freed += @cost(load).bytes
 }
 
-// Starts at the top of the group that has the drive's longest-waiting load.
+// The oldest group wastes the fewest seeks, but the largest frees the most room for its seek. In
+// forward time, that choice reads the scraps of rapid cuts early, between top-ups of the long shot
+// before them, so that they have the pool to themselves when they come.
 fn Rewinder.begin_group(edit self, drive: Size) {
   @drives[drive].phase = :finished
   var load = @drives[drive].queue.last() else return
+  if @loads.all[load].first < @passed {
+    @drives[drive].backlog.clear()
+  } else if @entered[@passed] - @freed > @tuning.crowded {
+    load = @largest_group(drive) else panic("a passed load is in the backlog")
+  }
+
+  // The drive works down the group, so it starts at the top.
   while @neighbor_above(drive, load) is some(neighbor) { load = neighbor }
   @take_up(drive, load)
 }
@@ -156,10 +198,13 @@ fn Rewinder.neighbor_below(self, drive: Size, load: u32) -> u32? {
 }
 
 fn Rewinder.neighbor_above(self, drive: Size, load: u32) -> u32? {
+  @load_worth_waiting_for(drive, try @frame_above(load))
+}
+
+fn Rewinder.frame_above(self, load: u32) -> FrameId? {
   frame = @loads.all[load].frame
   above = try @footage.frames.get(Int(frame) + 1)
-  if not above.follows(@footage.frames[frame]) { return none }
-  @load_worth_waiting_for(drive, frame + 1)
+  if above.follows(@footage.frames[frame]) { frame + 1 } else { none }
 }
 
 // A wait costs nothing if the drive has no other work sooner. Otherwise the frame has to arrive
@@ -169,5 +214,5 @@ fn Rewinder.load_worth_waiting_for(self, drive: Size, frame: FrameId) -> u32? {
   first = @loads.all[load].first
   longest_waiting = @drives[drive].queue.last() else panic("an unplaced load is in its queue")
   is_free = first >= @passed or first >= @loads.all[longest_waiting].first
-  if is_free or @entered[first] - @freed <= @patience { load } else { none }
+  if is_free or @entered[first] - @freed <= @tuning.patience { load } else { none }
 }

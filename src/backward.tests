@@ -5,10 +5,11 @@ import ./rules
 import ./samples { Sketch, Tiny, on_one_drive }
 import ./timeline
 
-fn planned(film: Film, patience: Int) -> Plan {
+fn planned(film: Film, patience: Int, crowded: Int = 0) -> Plan {
   expanded = footage.expand(film)
   chosen = loads.choose(expanded, film.pool)
-  playback.simulate(film, expanded, chosen, order_reads(film, expanded, chosen, patience))
+  order = order_reads(film, expanded, chosen, Tuning { patience, crowded })
+  playback.simulate(film, expanded, chosen, order)
 }
 
 // In display order, each of these pictures would take 80ms to read, and only 40ms to show.
@@ -38,7 +39,16 @@ test "a slow drive starts early, while a fast one plays" {
   expect planned(film, 0).stall_time == 0
 }
 
-test "playback can follow the order, whatever the patience" (sketch: Sketch, thirds: Tiny) {
+// The cuts take 2.2s to read. The pool covers 0.8s, and they last for 1s themselves.
+test "rapid cuts are read early, between top-ups of the shot before them" {
+  var shots = "shot a 0-199\n"
+  for cut in 0..24 { shots.add("shot c {cut * 10}-{cut * 10}\n") }
+  film = on_one_drive("20MB", "100MB/s seek 80ms", shots + "shot b 0-99")
+  expect planned(film, 0, crowded: film.pool).stall_time > 0
+  expect planned(film, 10_000_000, crowded: 10_000_000).stall_time == 0
+}
+
+test "playback can follow the order, whatever the tuning" (sketch: Sketch, thirds: [Tiny; 2]) {
   film = sketch.film()
-  expect rules.check(film, planned(film, film.pool * thirds / 3))
+  expect rules.check(film, planned(film, film.pool * thirds[0] / 3, film.pool * thirds[1] / 3))
 }

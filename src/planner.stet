@@ -1,5 +1,5 @@
 // Makes the plan for a film.
-import ./backward
+import ./backward { Tuning }
 import ./film { Film }
 import ./footage { Footage }
 import ./loads
@@ -10,13 +10,16 @@ import ./rules
 // The film's largest picture, which doesn't fit in the pool.
 pub data PoolTooSmall { position: Int, bytes: Int }
 
-// Kept frames and large groups save work, but take room that prefetching may need, so the later
-// strategies give them up. The last is what a player with no planner would do.
-table Strategy  | keeps_repeats: Bool | eighths_for_grouping: Int? {
-  large_groups  | true                | 4
-  small_groups  | true                | 1
-  prompt        | true                | 0
-  no_repeats    | false               | 0
+// Kept frames and large groups save work, but take room that prefetching may need. Reading rapid
+// cuts early costs seeks that an overworked drive can't spare. So the later strategies give these
+// up, and the last is what a player with no planner would do. The numbers are a backward.Tuning, in
+// eighths of the pool.
+table Strategy  | keeps_repeats: Bool | eighths: (Int, Int)? {
+  large_groups  | true                | (4, 4)
+  small_groups  | true                | (1, 4)
+  fewer_top_ups | true                | (1, 7)
+  no_top_ups    | true                | (0, 8)
+  no_repeats    | false               | (0, 4)
   display_order | false               | none
 }
 
@@ -39,8 +42,11 @@ pub fn make(film: Film) -> Plan {
 
 fn attempt(film: Film, expanded: Footage, strategy: Strategy) -> Plan {
   chosen = loads.choose(expanded, if strategy.keeps_repeats { film.pool } else { 0 })
-  order = match strategy.eighths_for_grouping {
-    some(eighths) => backward.order_reads(film, expanded, chosen, film.pool * eighths / 8)
+  order = match strategy.eighths {
+    some((patience, crowded)) => {
+      tuning = Tuning { patience: film.pool * patience / 8, crowded: film.pool * crowded / 8 }
+      backward.order_reads(film, expanded, chosen, tuning)
+    }
     none => chosen.in_display_order()
   }
 

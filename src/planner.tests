@@ -42,7 +42,7 @@ test "large groups give way when prefetching needs their room" {
 test "kept frames give way when prefetching needs their room" {
   shots = "shot c 0-12\ndissolve 8\nshot c 0-17\nshot a 10-24\nshot c 20-37"
   film = on_one_drive("9MB", "100MB/s seek 70ms", shots)
-  expect attempt(film, footage.expand(film), :prompt).stall_time > 0
+  expect attempt(film, footage.expand(film), :small_groups).stall_time > 0
   expect make(film).stall_time == 0
 }
 
