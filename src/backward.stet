@@ -12,11 +12,18 @@ import ./film { Film }
 import ./footage { Cost, Footage, FrameId }
 import ./loads { Loads }
 
-// Both are amounts of the pool, in bytes.
 pub data Tuning {
-  patience: Int,  // Up to this, a drive may save a seek by waiting for a neighboring frame.
-  crowded: Int,   // Above this, a drive takes its largest group next, and not its oldest.
+  // While the pool holds up to this many bytes, a drive may save a seek by waiting for a neighbor.
+  patience: Int,
+
+  // While it holds more than this many, a drive takes its largest group next, and not its oldest.
+  crowded: Int,
+
+  // Seeks are taken to last this many times as long, so that more of the rapid cuts are read early.
+  caution: Caution = 1,
 }
+
+pub type Caution = Int where 1 <= it <= 8
 
 type Phase = waiting | transferring | seeking | finished
 
@@ -145,7 +152,7 @@ fn Rewinder.run_next_event(edit self) {
     @take_up(drive, neighbor)
   } else {
     @drives[drive].phase = :seeking
-    @events.push(Event { time: @now + @cost(load).seek, drive }, is_sooner)
+    @events.push(Event { time: @now + @cost(load).seek * @tuning.caution, drive }, is_sooner)
   }
 }
 

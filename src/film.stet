@@ -43,6 +43,8 @@ pub fn Shot.end(self) -> Int { @start + @length }
 // The number of pictures in the film.
 pub fn Film.length(self) -> Int { @shots.last()?.end() else 0 }
 
+pub fn Film.frame_bytes(self, file: Size) -> ByteCount { @clips[@files[file].clip].frame_bytes }
+
 // How long after the first picture this one is due, rounded down.
 pub fn Rate.due(self, picture: Size) -> Int {
   (@seconds * second).mul_div(picture, @pictures, :floor) else panic("the film fits the clock")
@@ -53,15 +55,15 @@ pub fn Drive.transfer_time(self, bytes: ByteCount) -> Int {
   bytes.mul_div(second, @bytes_per_second, :ceiling) else panic("the film fits the clock")
 }
 
-// The planner adds times up in an Int, which holds 292 years. No plan lasts longer than it takes to
-// read and show every frame in turn, so this requires that to be under a century, even with the
-// largest frame, the slowest drive and the longest seek.
+// The planner adds times up in an Int, which holds 292 years, and may count each seek eight times.
+// No plan lasts longer than it takes to read and show every frame in turn, so this requires that to
+// be under 30 years, even with the largest frame, the slowest drive and the longest seek.
 pub fn Film.fits_the_clock(self) -> Bool {
-  century = i128(100 * 365 * 24 * 3600) * second
+  limit = i128(30 * 365 * 24 * 3600) * second
   largest = @clips.map(clip => clip.frame_bytes).max() else return true
   slowest = @drives.map(drive => drive.bytes_per_second).min() else return true
   seek = @drives.map(drive => drive.seek).max() else return true
   transfer = i128(largest) * second / slowest + 1
   showing = i128(@rate.seconds) * second / @rate.pictures + 1
-  (seek + transfer + showing) * @shots.sum(shot => shot.length) < century
+  (seek + transfer + showing) * @shots.sum(shot => shot.length) < limit
 }

@@ -5,6 +5,7 @@ import cli
 import io
 import system
 import ./planner
+import ./rapid_cuts
 import ./report
 import ./stalls
 import ./timeline
@@ -47,6 +48,8 @@ fn main() -> u8 {
   found = stalls.find(film, plan)
   io.with_stdout(add => {
     add(report.summary(film, plan))
+    runs = rapid_cuts.find(film, plan)
+    if not runs.is_empty() { add("\n" + report.rapid_runs(film, runs)) }
     add("\n" + report.verdict(film, plan, found))
   }) catch e {
     return report_error(output_lost, "the output is incomplete: {e.text()}")

@@ -68,3 +68,15 @@ test "a film that stalls exits with 1, and its report says where" with scenarios
     () => expect run_command("", input: one_stall) == CommandResult { exit_code: 1, stdout }
   )
 }
+
+test "the report says how full the pool is before rapid cuts" with scenarios {
+  input = easy + "\nshot market 200-201\nshot market 300-301\nshot market 400-409"
+  table_text = """
+    1 run of rapid cuts:
+    from         shots  buffered  of pool
+    00:00:03:15      3       9MB      90%
+    """
+  with_tool(
+    () => expect run_command("", input: input.replace("50MB", "200MB")).stdout.contains(table_text)
+  )
+}

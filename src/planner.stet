@@ -11,15 +11,15 @@ import ./rules
 pub data PoolTooSmall { position: Int, bytes: Int }
 
 // Kept frames and large groups save work, but take room that prefetching may need. Reading rapid
-// cuts early costs seeks that an overworked drive can't spare. So the later strategies give these
-// up, and the last is what a player with no planner would do. The numbers are a backward.Tuning, in
-// eighths of the pool.
-table Strategy  | keeps_repeats: Bool | eighths: (Int, Int)? {
-  large_groups  | true                | (4, 4)
-  small_groups  | true                | (1, 4)
-  fewer_top_ups | true                | (1, 7)
-  no_top_ups    | true                | (0, 8)
-  no_repeats    | false               | (0, 4)
+// cuts early fills the pool, but costs seeks that an overworked drive can't spare. So the later
+// strategies give these up, and the last is what a player with no planner would do.
+table Strategy  | keeps_repeats: Bool | tuning_in_eighths: Tuning? {
+  cautious      | true                | Tuning { patience: 4, crowded: 0, caution: 8 }
+  large_groups  | true                | Tuning { patience: 4, crowded: 0 }
+  small_groups  | true                | Tuning { patience: 1, crowded: 4 }
+  fewer_top_ups | true                | Tuning { patience: 1, crowded: 7 }
+  no_top_ups    | true                | Tuning { patience: 0, crowded: 8 }
+  no_repeats    | false               | Tuning { patience: 0, crowded: 4 }
   display_order | false               | none
 }
 
@@ -42,10 +42,11 @@ pub fn make(film: Film) -> Plan {
 
 fn attempt(film: Film, expanded: Footage, strategy: Strategy) -> Plan {
   chosen = loads.choose(expanded, if strategy.keeps_repeats { film.pool } else { 0 })
-  order = match strategy.eighths {
-    some((patience, crowded)) => {
-      tuning = Tuning { patience: film.pool * patience / 8, crowded: film.pool * crowded / 8 }
-      backward.order_reads(film, expanded, chosen, tuning)
+  order = match strategy.tuning_in_eighths {
+    some(eighths) => {
+      patience = film.pool * eighths.patience / 8
+      crowded = film.pool * eighths.crowded / 8
+      backward.order_reads(film, expanded, chosen, Tuning { ..eighths, patience, crowded })
     }
     none => chosen.in_display_order()
   }

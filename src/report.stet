@@ -2,11 +2,12 @@
 import unicode
 import ./film { Film }
 import ./plan { Plan }
+import ./rapid_cuts { Run }
 import ./stalls { Stall }
 import ./units { size_text, time_text, timecode }
 
 pub fn summary(film: Film, plan: Plan) -> Text {
-  bytes = plan.reads.sum(read => i128(film.clips[film.files[read.file].clip].frame_bytes))
+  bytes = plan.reads.sum(read => i128(film.frame_bytes(read.file)))
   pictures = film.length().with_noun("picture")
   shots = film.shots.size.with_noun("shot")
   frames = plan.reads.size.with_noun("frame")
@@ -16,6 +17,21 @@ pub fn summary(film: Film, plan: Plan) -> Text {
     Pool:   {size_text(film.pool)}, filled for {time_text(plan.showings[0].time)} before playback
 
     """
+}
+
+pub fn rapid_runs(film: Film, runs: [Run]) -> Text {
+  var rows: List<List<Text>> = [["from", "shots", "buffered", "of pool"]]
+  for run in runs {
+    rows.push([
+      timecode(film.rate, run.start),
+      run.shots.with_commas(),
+      size_text(run.buffered),
+      "{i128(run.buffered) * 100 / film.pool}%",
+    ])
+  }
+
+  "{runs.size.with_noun("run")} of rapid cuts:\n"
+    + unicode.format_table(rows, [:left, :right, :right, :right])
 }
 
 pub fn verdict(film: Film, plan: Plan, found: [Stall]) -> Text {

@@ -157,7 +157,7 @@ fn Parser.finish(take self) -> Film {
   if @shots.is_empty() { fail incomplete("the timeline has no shots") }
   parsed = Film { rate, pool, drives: @drives, clips: @clips, files: @files, shots: @shots }
   if not parsed.fits_the_clock() {
-    fail incomplete("at these sizes and speeds, the film could take over a century to play")
+    fail incomplete("at these sizes and speeds, the film could take over 30 years to play")
   }
 
   parsed
