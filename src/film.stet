@@ -21,7 +21,8 @@ pub data Rate { pictures: RateTerm, seconds: RateTerm }
 pub data Drive { name: Text, bytes_per_second: ByteCount, seek: Nanoseconds }
 pub data Clip { name: Text, frame_bytes: ByteCount }
 
-// The frames from `first` to `last` of a clip, stored one after another on a drive.
+// The frames from `first` to `last` of a clip, stored one after another on a drive. Each clip has a
+// file with all of its frames, and may have copies. A frame is read from the last file that has it.
 pub data File { clip: Size, drive: Size, first: FrameNumber, last: FrameNumber }
 
 // Shows `length` frames of a clip, from frame `first`, beginning at the picture `start`. Two shots

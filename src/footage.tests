@@ -24,3 +24,13 @@ test "each picture has the frames of the shots that cover it" (sketch: Sketch) {
     expect sources[picture.frames[1]] == wanted.last()
   }
 }
+
+test "a frame is read from the last copy that has it, and each copy takes a seek" {
+  copies = "drive ssd 1GB/s seek 0ms\ncopy a 2-5 to ssd\ncopy a 4-4 to usb\ncopy b 50-60 to ssd"
+  shots = "shot a 1-6\nshot b 4-4"
+  footage = expand(samples.on_one_drive("1GB", "50MB/s seek 10ms", "{copies}\n{shots}"))
+  expect footage.frames.map(frame => frame.file) == [0, 3, 3, 4, 3, 0, 1]
+  expect footage.cost(1) == Cost { drive: 1, bytes: 1_000_000, seek: 0, transfer: 1_000_000 }
+  expect footage.frames[2].follows(footage.frames[1])
+  expect not footage.frames[3].follows(footage.frames[2])
+}

@@ -29,6 +29,7 @@ table usage_of(keyword: Str) -> Str? {
   "clip"     => "clip NAME 6MB on DRIVE"
   "shot"     => "shot CLIP FIRST-LAST"
   "dissolve" => "dissolve FRAMES"
+  "copy"     => "copy CLIP FIRST-LAST to DRIVE"
   else       => none
 }
 
@@ -57,9 +58,10 @@ fn Parser.add(edit self, words: [Str]) {
     ["clip", name, size, "on", drive] => @add_clip(name, size, drive)
     ["shot", clip, frames] => @add_shot(clip, frames)
     ["dissolve", length] => @add_dissolve(length)
+    ["copy", clip, frames, "to", drive] => @add_copy(clip, frames, drive)
     [keyword, ..] => {
-      usage =
-        usage_of(keyword) else fail @expected("rate, pool, drive, clip, shot or dissolve", keyword)
+      usage = usage_of(keyword)
+        else fail @expected("rate, pool, drive, clip, shot, dissolve or copy", keyword)
       fail @invalid("expected a line like \"{usage}\"")
     }
   }
@@ -122,6 +124,11 @@ fn Parser.add_dissolve(edit self, text: Str) {
   }
 
   @dissolve = Dissolve { length, line: @line }
+}
+
+fn Parser.add_copy(edit self, clip: Str, frames: Str, drive: Str) {
+  (first, last) = @frame_range(frames)
+  @files.push(File { clip: @clip_named(clip), drive: @drive_named(drive), first, last })
 }
 
 fn Parser.drive_named(self, name: Str) -> Size {

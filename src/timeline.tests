@@ -27,7 +27,7 @@ test "a dissolve overlaps its two shots" {
 }
 
 test after_header {
-  "fade 3"                   => `5: expected rate, pool, drive, clip, shot or dissolve, but found "fade"`
+  "fade 3"                   => `5: expected rate, pool, drive, clip, shot, dissolve or copy, but found "fade"`
   "shot market"              => `5: expected a line like "shot CLIP FIRST-LAST"`
   "rate 25"                  => "5: the rate is given twice"
   "pool 2GB"                 => "5: the pool is given twice"
@@ -36,6 +36,7 @@ test after_header {
   "drive ssd 1GB/s seek 3"   => `5: expected a time such as 14ms, but found "3"`
   "clip market 1MB on usb"   => "5: there's already a clip named market"
   "clip feast 1MB on ssd"    => "5: no drive named ssd is listed above"
+  "copy market 0-9 to ssd"   => "5: no drive named ssd is listed above"
   "shot feast 0-9"           => "5: no clip named feast is listed above"
   "shot market 9"            => `5: expected frames such as 100-147, but found "9"`
   "shot market 9-8"          => "5: the frames 9-8 run backward"
