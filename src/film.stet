@@ -46,6 +46,9 @@ pub fn Film.length(self) -> Int { @shots.last()?.end() else 0 }
 
 pub fn Film.frame_bytes(self, file: Size) -> ByteCount { @clips[@files[file].clip].frame_bytes }
 
+// The whole number of pictures that timecode counts to a second, such as 24 at 23.976.
+pub fn Rate.nominal(self) -> Int { @pictures.ceil_div(@seconds) }
+
 // How long after the first picture this one is due, rounded down.
 pub fn Rate.due(self, picture: Size) -> Int {
   (@seconds * second).mul_div(picture, @pictures, :floor) else panic("the film fits the clock")

@@ -36,6 +36,17 @@ pub fn expand(film: Film) -> Footage {
 
 pub fn Footage.cost(self, frame: FrameId) -> read Cost { @costs[@frames[frame].file] }
 
+// Returns its position and its size in bytes.
+pub fn Footage.largest_picture(self) -> (Int, Int) {
+  var largest = (0, 0)
+  for position, picture in @pictures {
+    bytes = picture.frames[..picture.frame_count()].sum(frame => @cost(frame).bytes)
+    if bytes > largest.1 { largest = (position, bytes) }
+  }
+
+  largest
+}
+
 pub fn Picture.frame_count(self) -> Int {
   if @frames[0] == @frames[1] { 1 } else { 2 }
 }

@@ -4,6 +4,7 @@
 import cli
 import io
 import system
+import ./advice
 import ./planner
 import ./rapid_cuts
 import ./report
@@ -51,6 +52,7 @@ fn main() -> u8 {
     runs = rapid_cuts.find(film, plan)
     if not runs.is_empty() { add("\n" + report.rapid_runs(film, runs)) }
     add("\n" + report.verdict(film, plan, found))
+    if not found.is_empty() { add("\n" + report.suggestion(film, advice.find(film, plan))) }
   }) catch e {
     return report_error(output_lost, "the output is incomplete: {e.text()}")
   }

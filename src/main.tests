@@ -63,6 +63,11 @@ test "a film that stalls exits with 1, and its report says where" with scenarios
     from         to           shot  clip   stalls  lost
     00:00:00:03  00:00:00:03     2  feast       1  30ms
 
+    Copying 1 stretch (2MB) makes it smooth.
+    That takes a faster drive than those listed. Add these lines to the timeline:
+      drive ssd 500MB/s seek 100us
+      copy feast 7-8 to ssd
+
     """
   with_tool(
     () => expect run_command("", input: one_stall) == CommandResult { exit_code: 1, stdout }

@@ -28,7 +28,9 @@ pub fn make(film: Film) -> Plan {
   claim if succeeds { rules.is_safe(film, result) }
 
   expanded = footage.expand(film)
-  require_room(film, expanded)
+  (position, bytes) = expanded.largest_picture()
+  if bytes > film.pool { fail PoolTooSmall { position, bytes } }
+
   var best = attempt(film, expanded, Strategy.all[0])
   for strategy in Strategy.all[1..] {
     if best.stall_time == 0 { break }
@@ -52,14 +54,4 @@ fn attempt(film: Film, expanded: Footage, strategy: Strategy) -> Plan {
   }
 
   playback.simulate(film, expanded, chosen, order)
-}
-
-fn require_room(film: Film, expanded: Footage) {
-  var largest = PoolTooSmall { position: 0, bytes: 0 }
-  for position, picture in expanded.pictures {
-    bytes = picture.frames[..picture.frame_count()].sum(frame => expanded.cost(frame).bytes)
-    if bytes > largest.bytes { largest = PoolTooSmall { position, bytes } }
-  }
-
-  if largest.bytes > film.pool { fail largest }
 }

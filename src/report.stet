@@ -1,5 +1,6 @@
 // Describes a plan for the editor.
 import unicode
+import ./advice { Advice }
 import ./film { Film }
 import ./plan { Plan }
 import ./rapid_cuts { Run }
@@ -53,4 +54,36 @@ pub fn verdict(film: Film, plan: Plan, found: [Stall]) -> Text {
   lost = time_text(found.sum(stall => stall.delay))
   "Not smooth: {found.size.with_noun("stall")}, {lost} in all.\n"
     + unicode.format_table(rows, [:left, :left, :right, :left, :right, :right])
+}
+
+// The indented lines can be pasted into the timeline.
+pub fn suggestion(film: Film, found: Advice?) -> Text {
+  Advice { new_drive, copies, stall_time } =
+    found else return "No copy was found that shortens the stalls. Try a larger pool.\n"
+  bytes = copies.sum(file => i128(file.last - file.first + 1) * film.clips[file.clip].frame_bytes)
+  outcome = if stall_time == 0 {
+    "makes it smooth"
+  } else {
+    "leaves {time_text(stall_time)} of stalls, so try a larger pool too"
+  }
+
+  var text =
+    "Copying {copies.size.with_noun("stretch", "stretches")} ({size_text(bytes)}) {outcome}.\n"
+  var names = film.drives.map(drive => drive.name)
+  if new_drive is some(drive) {
+    names.push(drive.name)
+    text.add("That takes a faster drive than those listed. Add these lines to the timeline:\n")
+    speed = drive.bytes_per_second / 1_000_000
+    text.add("  drive {drive.name} {speed}MB/s seek {drive.seek / 1000}us\n")
+  } else {
+    text.add("Add these lines to the timeline:\n")
+  }
+
+  for file in copies {
+    text.add(
+      "  copy {film.clips[file.clip].name} {file.first}-{file.last} to {names[file.drive]}\n"
+    )
+  }
+
+  text
 }

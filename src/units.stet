@@ -72,10 +72,9 @@ pub fn time_text(nanoseconds: Int) -> Text {
   if ms < 1000 { "{ms}ms" } else { "{ms / 1000}.{(ms % 1000).zero_pad(3)}s" }
 }
 
-// Writes a position as hours, minutes, seconds and pictures. At a fractional rate this is non-drop
-// timecode, which counts 24 pictures to the second at 23.976.
+// Writes a position as hours, minutes, seconds and pictures. It's non-drop timecode.
 pub fn timecode(rate: Rate, position: Int) -> Text {
-  per_second = rate.pictures.ceil_div(rate.seconds)
+  per_second = rate.nominal()
   seconds = position / per_second
   parts = [seconds / 3600, seconds / 60 % 60, seconds % 60, position % per_second]
   parts.map(part => part.zero_pad(2)).join(":")

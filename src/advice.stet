@@ -1,0 +1,143 @@
+// Suggests stretches to copy to a faster drive, and plans the film again to see that they help.
+import ./film { ByteCount, Drive, File, Film, second }
+import ./footage
+import ./plan { Plan }
+import ./planner
+import ./stalls { Stall }
+
+pub data Advice {
+  new_drive: Drive?,  // one to get, if the listed drives aren't enough
+  copies: List<File>,
+  stall_time: Int,  // what's left with these copies
+}
+
+// A long shot is copied in pieces of this length, so that a stall at its end doesn't copy it all.
+const piece_seconds = 10
+
+// The first rounds copy only what was late. Later ones copy all that's near a stall, ever farther.
+const narrow_rounds = 3
+
+// The pictures from `start` to just before `end` of a shot, and the copy that would speed them up.
+data Piece { shot: Size, start: Int, end: Int, faster: File, is_chosen: Bool = false }
+
+// Returns none if no copy was found that shortens the stalls.
+pub fn find(film: Film, plan: Plan) -> Advice? {
+  with_listed = search(film, plan, none)
+  if with_listed?.stall_time == 0 { return with_listed }
+  drive = drive_to_get(film) else return with_listed
+  with_new = search(film, plan, drive)
+  if with_new?.stall_time == 0 { with_new } else { with_listed else with_new }
+}
+
+fn extended(film: Film, new_drive: Drive?, copies: [File]) -> Film {
+  var result = Film { ..film, files: film.files + copies }
+  if new_drive is some(drive) { result.drives.push(drive) }
+  result
+}
+
+fn search(film: Film, plan: Plan, new_drive: Drive?) -> Advice? {
+  var pieces = pieces_to_speed_up(extended(film, new_drive, []), plan)
+  var late = blame(film, plan), best: Advice? = none, round = 0, margin = 0
+  while not late.is_empty() {
+    if choose(edit pieces, late, margin) {
+      copies = merge(pieces.filter(piece => piece.is_chosen).map(piece => piece.faster))
+      trial = planner.make(extended(film, new_drive, copies)) catch _ {
+        panic("copies don't change what the pool must hold")
+      }
+
+      late = blame(film, trial)
+      if trial.stall_time < (best?.stall_time else plan.stall_time) {
+        best = Advice { new_drive, copies, stall_time: trial.stall_time }
+      }
+    }
+
+    if margin >= film.length() { break }
+    round += 1
+    if round >= narrow_rounds { margin = max(margin * 4, film.rate.nominal()) }
+  }
+
+  best
+}
+
+// Each stall's position, and the shot that was late.
+fn blame(film: Film, plan: Plan) -> List<(Int, Int)> {
+  stalls.find(film, plan).map(stall => (Int(stall.position), Int(stall.shot(film, plan))))
+}
+
+// Chooses the pieces that were late, or else are within the margin of a stall. Returns whether any
+// of them is new.
+fn choose(edit pieces: [Piece], late: [(Int, Int)], margin: Int) -> Bool {
+  var has_new = false
+  for edit piece in pieces {
+    if piece.is_chosen { continue }
+    from = late.partition_point(((position, _)) => position < piece.start - margin)
+    to = late.partition_point(((position, _)) => position < piece.end + margin)
+    piece.is_chosen = late[from..to].any(((_, shot)) => margin > 0 or shot == piece.shot)
+    has_new = has_new or piece.is_chosen
+  }
+
+  has_new
+}
+
+// The pieces that some drive would read faster than the drives that have them now.
+fn pieces_to_speed_up(film: Film, plan: Plan) -> List<Piece> {
+  var pieces = List<Piece>()
+  piece_length = piece_seconds * film.rate.nominal()
+  for index, shot in film.shots {
+    for start in shot.start..shot.end() by piece_length {
+      end = min(start + piece_length, shot.end())
+      bytes = film.clips[shot.clip].frame_bytes
+      times = film.drives.map(drive => drive.seek + drive.transfer_time(bytes) * (end - start))
+      fastest = times.find_min_by(time => time) else panic("a film has a drive")
+
+      var is_slower = false
+      for position in start..end {
+        is_incoming = index > 0 and position < film.shots[index - 1].end()
+        read = plan.reads[plan.showings[position].reads[Int(is_incoming)]]
+        is_slower = is_slower or times[film.files[read.file].drive] > times[fastest]
+      }
+
+      if not is_slower { continue }
+      first = shot.first + start - shot.start
+      faster = File { clip: shot.clip, drive: fastest, first, last: first + end - start - 1 }
+      pieces.push(Piece { shot: index, start, end, faster })
+    }
+  }
+
+  pieces
+}
+
+// Joins the copies that overlap or touch.
+fn merge(take copies: List<File>) -> List<File> {
+  copies.sort_by(file => (file.clip, file.drive, file.first))
+  var merged = List<File>()
+  for file in copies {
+    if edit merged.last() is some(open)
+        and (open.clip, open.drive) == (file.clip, file.drive)
+        and file.first <= open.last + 1 {
+      open.last = max(open.last, file.last)
+    } else {
+      merged.push(file)
+    }
+  }
+
+  merged
+}
+
+// An ordinary SSD, or a better one if it takes that to read the largest picture twice as fast as it
+// plays. Returns none if a timeline couldn't list such a drive.
+fn drive_to_get(film: Film) -> Drive? {
+  step = 500_000_000
+  (_, bytes) = footage.expand(film).largest_picture()
+  needed = try bytes.mul_div(2 * film.rate.pictures, film.rate.seconds * step, :ceiling)
+  bytes_per_second = try ByteCount.of(try needed.checked_mul(step))
+
+  var name = "ssd", number = 1
+  while film.drives.any(drive => drive.name == name) {
+    number += 1
+    name = "ssd{number}"
+  }
+
+  drive = Drive { name, bytes_per_second, seek: second / 10_000 }
+  if extended(film, drive, []).fits_the_clock() { drive } else { none }
+}

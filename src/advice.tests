@@ -1,0 +1,42 @@
+import ./report
+import ./samples { Sketch, on_one_drive }
+import ./timeline
+
+fn advised(film: Film) -> Advice? { find(film, planner.make(film)) }
+
+test "a listed drive is used if it's fast enough, and only for the late part of a long shot" {
+  // The pool makes up for the drive until about picture 740.
+  film = on_one_drive("150MB", "20MB/s seek 0ms", "drive raid 200MB/s seek 5ms\nshot b 1000-1999")
+  copies: List<File> = [File { clip: 1, drive: 1, first: 1500, last: 1999 }]
+  expect advised(film) == Advice { new_drive: none, copies, stall_time: 0 }
+}
+
+test "a new drive is suggested if no listed one is fast enough, under a name that's free" {
+  film = on_one_drive("2MB", "10MB/s seek 0ms", "drive ssd 12MB/s seek 0ms\nshot a 0-9")
+  new_drive = Drive { name: "ssd2", bytes_per_second: 500_000_000, seek: 100_000 }
+  copies: List<File> = [File { clip: 0, drive: 2, first: 0, last: 9 }]
+  expect advised(film) == Advice { new_drive, copies, stall_time: 0 }
+}
+
+test "a pool with no room to read ahead stalls on any drive, and the report says so" {
+  slow = on_one_drive("1MB", "10MB/s seek 0ms", "shot a 0-9")
+  expect report.suggestion(slow, advised(slow))
+    .starts_with("Copying 1 stretch (10MB) leaves 18ms of stalls, so try a larger pool too.\n")
+  fast = on_one_drive("1MB", "1GB/s seek 0ms", "shot a 0-9")
+  expect report.suggestion(fast, advised(fast))
+    == "No copy was found that shortens the stalls. Try a larger pool.\n"
+}
+
+test "pasting the suggested lines does just what the report says" (sketch: Sketch) {
+  film = sketch.film()
+  plan = planner.make(film)
+  if plan.stall_time == 0 { return }
+  found = find(film, plan)
+
+  // With room for two of the largest pictures, a fast enough drive always keeps up.
+  if film.pool >= 12_000_000 { expect found?.stall_time == 0 }
+
+  lines = report.suggestion(film, found).lines().filter(line => line.starts_with("  "))
+  pasted = timeline.parse(sketch.text() + lines.join("\n"))
+  expect planner.make(pasted).stall_time == (found?.stall_time else plan.stall_time)
+}
