@@ -8,8 +8,11 @@ pub const second = 1_000_000_000
 // Frames and pictures are numbered in 32 bits, which keeps the planner's tables small.
 pub const max_frames = 2_000_000_000
 
+// Eight times this fits in an Int.
+pub const max_bytes = 1_000_000_000_000_000_000
+
 pub type FrameNumber = Int where 0 <= it <= max_frames
-pub type ByteCount = Int where 1 <= it <= 1_000_000_000_000_000_000
+pub type ByteCount = Int where 1 <= it <= max_bytes
 pub type Nanoseconds = Int where it >= 0
 
 // A picture lasts for at least a nanosecond.

@@ -1,20 +1,23 @@
-// prefetch [TIMELINE]
+// prefetch [--plan] [TIMELINE]
 //
 // Reads a timeline and prints a report on it. Only this module uses files and streams.
 import cli
 import io
 import system
 import ./advice
+import ./film { Film }
+import ./plan { Plan }
 import ./planner
 import ./rapid_cuts
 import ./report
-import ./stalls
+import ./stalls { Stall }
 import ./timeline
 import ./units
 
 // Plans the disk reads for an edited film, and reports where its playback would stall.
 data Options {
   timeline: cli.FileOrDash?,  // the timeline file, or else standard input
+  plan: Bool,                 // print every read as CSV, in place of the report
 }
 
 Options is cli.Cli { timeline as "TIMELINE" }
@@ -26,6 +29,15 @@ const output_lost = 3
 
 fn report_error(exit_code: u8, message: Str) -> u8 {
   io.report(exit_code, "prefetch: {system.unquoted_line(message)}")
+}
+
+fn full_report(film: Film, plan: Plan, found: [Stall]) -> Text {
+  var parts: List<Text> = [report.summary(film, plan)]
+  runs = rapid_cuts.find(film, plan)
+  if not runs.is_empty() { parts.push(report.rapid_runs(film, runs)) }
+  parts.push(report.verdict(film, plan, found))
+  if not found.is_empty() { parts.push(report.suggestion(film, advice.find(film, plan))) }
+  parts.join("\n")
 }
 
 fn main() -> u8 {
@@ -48,11 +60,11 @@ fn main() -> u8 {
 
   found = stalls.find(film, plan)
   io.with_stdout(add => {
-    add(report.summary(film, plan))
-    runs = rapid_cuts.find(film, plan)
-    if not runs.is_empty() { add("\n" + report.rapid_runs(film, runs)) }
-    add("\n" + report.verdict(film, plan, found))
-    if not found.is_empty() { add("\n" + report.suggestion(film, advice.find(film, plan))) }
+    if options.plan {
+      report.write_reads(film, plan, add)
+    } else {
+      add(full_report(film, plan, found))
+    }
   }) catch e {
     return report_error(output_lost, "the output is incomplete: {e.text()}")
   }

@@ -85,3 +85,19 @@ test "the report says how full the pool is before rapid cuts" with scenarios {
     () => expect run_command("", input: input.replace("50MB", "200MB")).stdout.contains(table_text)
   )
 }
+
+test "--plan prints every read" with scenarios {
+  stdout = """
+    drive,clip,frame,start_ns,ready_ns,shown_ns,discard_ns
+    usb,market,0,0,70000000,90000000,130000000
+    usb,market,1,70000000,90000000,130000000,170000000
+    usb,market,2,130000000,150000000,170000000,210000000
+    usb,"Ìbàdàn,night",7,170000000,240000000,240000000,280000000
+    usb,"Ìbàdàn,night",8,240000000,260000000,280000000,320000000
+
+    """
+  input = one_stall.replace("feast", "Ìbàdàn,night")
+  with_tool(
+    () => expect run_command("--plan", input: input) == CommandResult { exit_code: 1, stdout }
+  )
+}

@@ -1,4 +1,6 @@
 // Describes a plan for the editor.
+import csv
+import io
 import unicode
 import ./advice { Advice }
 import ./film { Film }
@@ -86,4 +88,30 @@ pub fn suggestion(film: Film, found: Advice?) -> Text {
   }
 
   text
+}
+
+// Writes the plan itself as CSV, with a row for each read in order of its start.
+pub fn write_reads(film: Film, plan: Plan, add: fn([u8]) fails io.Error) {
+  var first_shown = List.filled(plan.reads.size, 0)
+  for showing in reverse plan.showings {
+    for index in showing.reads { first_shown[index] = showing.time }
+  }
+
+  var by_start = List.filled_by(plan.reads.size, index => index)
+  by_start.sort_by_int(index => plan.reads[index].start)
+
+  var writer = csv.Writer.for_programs(',', :lf)
+  writer.write_row(["drive", "clip", "frame", "start_ns", "ready_ns", "shown_ns", "discard_ns"])
+  for index in by_start {
+    read = plan.reads[index]
+    file = film.files[read.file]
+    writer.write_cell(film.drives[file.drive].name)
+    writer.write_cell(film.clips[file.clip].name)
+    for number in [Int(read.number), read.start, read.ready, first_shown[index], read.discard] {
+      writer.write_cell("{number}")
+    }
+
+    writer.end_row()
+    add(writer.take_text())
+  }
 }

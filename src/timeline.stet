@@ -16,6 +16,7 @@ type Parser {
   drive_names: Map<Text, Size> = Map(),
   clip_names: Map<Text, Size> = Map(),
   frame_count: Int = 0,        // in all the shots so far
+  byte_count: i128 = 0,        // in those frames
   unmixed: Int = 0,            // the frames of the latest shot that come after its opening dissolve
   dissolve: Dissolve? = none,  // one that's waiting for its second shot
 }
@@ -100,6 +101,11 @@ fn Parser.add_shot(edit self, name: Str, frames: Str) {
   @frame_count += length
   if @frame_count > max_frames {
     fail @invalid("the shots have more than {max_frames.with_commas()} frames in all")
+  }
+
+  @byte_count += i128(length) * @clips[clip].frame_bytes
+  if @byte_count > film.max_bytes {
+    fail @invalid("the shots have more than {units.size_text(film.max_bytes)} in all")
   }
 
   overlap = @dissolve.take()?.length else 0

@@ -64,7 +64,12 @@ test "the rate and the pool are required" {
 }
 
 test "times that the planner couldn't add up are refused" {
-  extreme = "drive tape 1B/s seek 9000000000s\nclip huge 1000000TB on tape\nshot huge 1-2000000000"
+  extreme = "drive tape 1B/s seek 9000000000s\nclip huge 500MB on tape\nshot huge 1-2000000000"
   expect after_header(extreme)
     == "0: at these sizes and speeds, the film could take over 30 years to play"
+}
+
+test "sizes that the planner couldn't add up are refused" {
+  expect after_header("clip huge 500000TB on usb\nshot huge 0-99")
+    == "6: the shots have more than 1000000TB in all"
 }
