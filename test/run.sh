@@ -18,15 +18,14 @@ expect_text() {
   grep -qF -- "$2" "$1" || { echo "expected '$2' in $1, but got: $(cat "$1")"; exit 1; }
 }
 
-cat > film <<END
-rate 25
-pool 10MB
-drive usb 50MB/s seek 10ms
-clip market 1MB on usb
-shot market 0-49
-END
-expect_exit 0 "$PROGRAM" film
-expect_text out 'Smooth'
+cp "$(dirname "$0")/../examples/wedding.timeline" film
+expect_exit 1 "$PROGRAM" film
+expect_text out 'Not smooth: 82 stalls'
+expect_text out '  copy aerial 500-649 to laptop'
+
+grep '^  copy ' out >> film
+expect_exit 0 "$PROGRAM" < film
+expect_text out 'Smooth: the film plays without a stall.'
 
 expect_exit 2 "$PROGRAM" missing
 expect_text err 'no such file or folder'

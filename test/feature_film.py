@@ -1,0 +1,87 @@
+#!/usr/bin/env python3
+"""Plans a three-hour film with the built program, follows its advice, and replays the printed plan.
+
+The replay shares no code with the program, so it also covers the parser and the CSV writer.
+"""
+import collections
+import csv
+import os
+import random
+import subprocess
+
+SECOND = 10**9
+MB = 10**6
+PICTURES, SECONDS = 24000, 1001
+POOL = 200 * MB
+
+rng = random.Random(1)
+drives = {f"usb{n}": (60 + 10 * n, 40 + 40 * n) for n in range(4)}  # MB/s, and ms to seek
+drives["raid"] = (900, 1)
+clips = {f"c{n}": (rng.randint(1, 4), f"usb{n % 4}") for n in range(400)}  # MB a frame, and drive
+
+lines = [f"rate {PICTURES}/{SECONDS}", f"pool {POOL}B"]
+lines += [f"drive {name} {speed}MB/s seek {seek}ms" for name, (speed, seek) in drives.items()]
+lines += [f"clip {name} {size}MB on {drive}" for name, (size, drive) in clips.items()]
+
+showings = []  # the position, clip and number of every frame on the screen
+end = unmixed = 0
+while end < 3 * 3600 * 24:
+    is_rapid = rng.random() < 0.2
+    scene = rng.sample(sorted(clips), 3)
+    for _ in range(rng.randint(5, 80) if is_rapid else rng.randint(1, 8)):
+        length = rng.randint(1, 8) if is_rapid else rng.randint(24, 288)
+        overlap = min(unmixed, length, rng.randint(1, 48)) if rng.random() < 0.15 else 0
+        clip, first = rng.choice(scene), rng.randint(0, 300)
+        if overlap:
+            lines.append(f"dissolve {overlap}")
+        lines.append(f"shot {clip} {first}-{first + length - 1}")
+        showings += [(end - overlap + n, clip, first + n) for n in range(length)]
+        unmixed = length - overlap
+        end += unmixed
+
+
+def run(expected_code, *options):
+    command = [os.environ["PROGRAM"], *options]
+    done = subprocess.run(command, input="\n".join(lines), capture_output=True, text=True)
+    assert done.returncode == expected_code, (done.returncode, done.stderr)
+    return done.stdout
+
+
+report = run(1)
+assert "makes it smooth" in report, report
+copies = [line for line in report.splitlines() if line.startswith("  copy ")]
+lines += copies
+
+files = {name: [(0, float("inf"), drive)] for name, (_, drive) in clips.items()}
+for _, clip, frames, _, drive in map(str.split, copies):
+    files[clip].append((*map(int, frames.split("-")), drive))
+
+rows = list(csv.reader(run(0, "--plan").splitlines()))[1:]
+heads, changes, stays = {}, collections.Counter(), collections.defaultdict(list)
+for drive, clip, *numbers in rows:
+    frame, start, ready, _, discard = map(int, numbers)
+    size, (speed, seek) = clips[clip][0] * MB, drives[drive]
+    file = [file for file in files[clip] if file[0] <= frame <= file[1]][-1]
+    assert file[2] == drive, "the frame is on another drive"
+
+    free_at, place = heads.get(drive, (0, None))
+    seek_time = 0 if place == (clip, file, frame - 1) else seek * 10**6
+    assert start >= free_at, "the drive is still busy"
+    assert (ready - start - seek_time) * speed * MB >= size * SECOND, "the read is too quick"
+    heads[drive] = (ready, (clip, file, frame))
+    changes[start] += size
+    changes[discard] -= size
+    stays[clip, frame].append((ready, discard))
+
+held = 0
+for time in sorted(changes):
+    held += changes[time]
+    assert held <= POOL, "the pool overflows"
+
+opening = min(int(row[5]) for row in rows)
+for position, clip, frame in showings:
+    appears, ends = (opening + n * SECONDS * SECOND // PICTURES for n in (position, position + 1))
+    is_there = any(ready <= appears and ends <= discard for ready, discard in stays[clip, frame])
+    assert is_there, f"picture {position} lacks frame {frame} of {clip}"
+
+assert len(rows) < len(showings), "no repeat was kept"
