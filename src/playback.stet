@@ -2,7 +2,6 @@
 //
 // Reads are given their room in the pool in that order, as soon as there is any, and each starts
 // when its drive is free. So the drives run as far ahead of the screen as the pool lets them.
-import arrays
 import ./film { Film }
 import ./footage { Footage, Frame }
 import ./loads { Loads }
@@ -33,7 +32,8 @@ pub fn simulate(film: Film, footage: Footage, loads: Loads, order: [u32]) -> Pla
   var now = player.heads.map(head => head.free_at).max() else panic("a film has a drive")
   var showings = List<Showing>(), stall_time = 0
   for position, picture in footage.pictures {
-    reads = arrays.map(loads.by_picture[position], load => read_of[load])
+    [outgoing, incoming] = loads.by_picture[position]
+    reads = [read_of[outgoing], read_of[incoming]]
     time = max(now, max(player.reads[reads[0]].ready, player.reads[reads[1]].ready))
     showings.push(Showing { time, reads })
     stall_time += time - now
