@@ -79,6 +79,7 @@ fn Parser.set_pool(edit self, text: Str) {
 }
 
 fn Parser.add_drive(edit self, name: Str, speed: Str, seek_time: Str) {
+  @require_printable(name)
   if @drive_names.has(name) { fail @invalid("there's already a drive named {name}") }
   bytes_per_second = units.parse_speed(speed) else fail @expected("a speed such as 90MB/s", speed)
   seek = units.parse_time(seek_time) else fail @expected("a time such as 14ms", seek_time)
@@ -87,6 +88,7 @@ fn Parser.add_drive(edit self, name: Str, speed: Str, seek_time: Str) {
 }
 
 fn Parser.add_clip(edit self, name: Str, size: Str, drive: Str) {
+  @require_printable(name)
   if @clip_names.has(name) { fail @invalid("there's already a clip named {name}") }
   frame_bytes = units.parse_size(size, :ceiling) else fail @expected("a size such as 6MB", size)
   @files.push(File { clip: @clips.size, drive: @drive_named(drive), first: 0, last: max_frames })
@@ -135,6 +137,13 @@ fn Parser.add_dissolve(edit self, text: Str) {
 fn Parser.add_copy(edit self, clip: Str, frames: Str, drive: Str) {
   (first, last) = @frame_range(frames)
   @files.push(File { clip: @clip_named(clip), drive: @drive_named(drive), first, last })
+}
+
+// The report prints names exactly, so that its suggestions can be pasted.
+fn Parser.require_printable(self, name: Str) {
+  if name.char_list().any(char => char.is_unsafe_to_print()) {
+    fail @invalid("a name can't have a control character")
+  }
 }
 
 fn Parser.drive_named(self, name: Str) -> Size {

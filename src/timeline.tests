@@ -27,22 +27,24 @@ test "a dissolve overlaps its two shots" {
 }
 
 test after_header {
-  "fade 3"                   => `5: expected rate, pool, drive, clip, shot, dissolve or copy, but found "fade"`
-  "shot market"              => `5: expected a line like "shot CLIP FIRST-LAST"`
-  "rate 25"                  => "5: the rate is given twice"
-  "pool 2GB"                 => "5: the pool is given twice"
-  "drive usb 1GB/s seek 0ms" => "5: there's already a drive named usb"
-  "drive ssd 0MB/s seek 0ms" => `5: expected a speed such as 90MB/s, but found "0MB/s"`
-  "drive ssd 1GB/s seek 3"   => `5: expected a time such as 14ms, but found "3"`
-  "clip market 1MB on usb"   => "5: there's already a clip named market"
-  "clip feast 1MB on ssd"    => "5: no drive named ssd is listed above"
-  "copy market 0-9 to ssd"   => "5: no drive named ssd is listed above"
-  "shot feast 0-9"           => "5: no clip named feast is listed above"
-  "shot market 9"            => `5: expected frames such as 100-147, but found "9"`
-  "shot market 9-8"          => "5: the frames 9-8 run backward"
-  "shot market 0-x"          => `5: expected a frame number from 0 to 2000000000, but found "x"`
-  "shot market 0-2000000000" => "5: the shots have more than 2,000,000,000 frames in all"
-  ""                         => "0: the timeline has no shots"
+  "fade 3"                      => `5: expected rate, pool, drive, clip, shot, dissolve or copy, but found "fade"`
+  "shot market"                 => `5: expected a line like "shot CLIP FIRST-LAST"`
+  "rate 25"                     => "5: the rate is given twice"
+  "pool 2GB"                    => "5: the pool is given twice"
+  "drive usb 1GB/s seek 0ms"    => "5: there's already a drive named usb"
+  "drive ssd 0MB/s seek 0ms"    => `5: expected a speed such as 90MB/s, but found "0MB/s"`
+  "drive ssd 1GB/s seek 3"      => `5: expected a time such as 14ms, but found "3"`
+  "clip market 1MB on usb"      => "5: there's already a clip named market"
+  "clip a\u{1b}c 1MB on usb"    => "5: a name can't have a control character"
+  "drive a\u{7} 1GB/s seek 0ms" => "5: a name can't have a control character"
+  "clip feast 1MB on ssd"       => "5: no drive named ssd is listed above"
+  "copy market 0-9 to ssd"      => "5: no drive named ssd is listed above"
+  "shot feast 0-9"              => "5: no clip named feast is listed above"
+  "shot market 9"               => `5: expected frames such as 100-147, but found "9"`
+  "shot market 9-8"             => "5: the frames 9-8 run backward"
+  "shot market 0-x"             => `5: expected a frame number from 0 to 2000000000, but found "x"`
+  "shot market 0-2000000000"    => "5: the shots have more than 2,000,000,000 frames in all"
+  ""                            => "0: the timeline has no shots"
 }
 
 test "a dissolve needs two shots that are long enough" {
