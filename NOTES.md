@@ -6,6 +6,8 @@ SPEC.md is a short brief. These are the choices that matter most, for the owner 
   unless the drive's previous read was the frame just before it in the same file. A drive that pauses
   keeps its place. Each drive reads one frame at a time, and drives don't slow each other down.
 - **May playback wait to start?** Yes. It starts once the pool has been filled, and that wait isn't a stall.
+- **How full is "full" before rapid cuts?** As full as the drives can make it in the planned order. Smooth
+  playback comes first, so a busy drive may leave it part full. The report gives the figure for each run.
 - **What does a stall do?** The screen keeps its last picture, outside the pool, until the late one
   is ready. No picture is dropped, so all that follows is shown later.
 - **Is the pool one block of memory?** It's counted in bytes, as if it were paged. The plan gives no addresses.
@@ -18,3 +20,17 @@ SPEC.md is a short brief. These are the choices that matter most, for the owner 
 4. No drive is asked to do more than its stated timings allow.
 5. If it says that my sequence is smooth, it plays without a stall.
 6. If it says that some copies make my sequence smooth, they do.
+
+## Other rules
+- A run of rapid cuts is three or more shots in a row that each last under a second.
+- Two dissolves can't overlap, so a picture has at most two frames.
+- Times are whole nanoseconds. A read's time is rounded up, and a picture's due time down. A fraction
+  of a byte makes a frame larger, and a pool or a speed smaller.
+- Timecode starts at zero and is non-drop. Shots are numbered from 1.
+- Each copy is a file of its own, so moving to it takes a seek. Where copies overlap, the later line wins.
+- Suggested copies are whole shots, or ten-second pieces of long ones, joined where they touch. They
+  go to the listed drive that reads them fastest, which is assumed to have space. If that isn't
+  enough, the report describes an SSD that would be. If nothing makes the film smooth, it gives the
+  copies that help most.
+- A timeline is refused if its numbers are too large to add up: over two billion frames, over a
+  million terabytes, or a worst case of over 30 years. Below that, only memory limits its length.
