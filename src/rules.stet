@@ -209,12 +209,9 @@ fn check_drives(film: Film, reads: [Read]) -> Bool {
 
   var latest = List<Read?>.filled(film.drives.size, none)
   for index, read in reads {
-    invariant latest.size == film.drives.size
     invariant every drive in 0..latest.size {
       latest[drive] == latest_on(film, reads[..index], drive)
     }
-
-    invariant obeys_drives(film, reads[..index])
 
     drive = film.files[read.file].drive
     if not check_timing(film, latest[drive], read) { return false }
