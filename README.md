@@ -57,8 +57,8 @@ really have: the verdict is only as good as they are. NOTES.md says how reads ar
 This is a search by rules of thumb. "Not smooth" means that it found no smooth plan, and not that
 there is none, and fewer copies than it suggests may do.
 
-A three-hour film is planned in under 0.1s and 35MB, or in a few seconds and 200MB if copies have
-to be found. A 100-hour film at 60 pictures a second takes 5s and 2.4GB.
+A three-hour film at 24 pictures a second is planned in under 0.1s and 35MB, or in a few seconds and
+130MB if copies have to be found. A 100-hour film at 60 takes 5s and 2.4GB.
 
 ## What's proved
 These rules are checked on every run, before anything is printed, and a plan that broke one would
