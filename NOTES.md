@@ -30,7 +30,7 @@ SPEC.md is a short brief. These are the choices that matter most, for the owner 
 - Each copy is a file of its own, so moving to it takes a seek. Where copies overlap, the later line wins.
 - Suggested copies are whole shots, or ten-second pieces of long ones, joined where they touch. They
   go to the listed drive that reads them fastest, which is assumed to have space. If that isn't
-  enough, the report describes an SSD that would be. If nothing makes the film smooth, it gives the
-  copies that help most.
+  enough, it tries the one that's fastest with a seek for every frame, and then describes an SSD
+  that would be enough. If nothing makes the film smooth, it gives the copies that help most.
 - A timeline is refused if its numbers are too large to add up: over two billion frames, over a
   million terabytes, or a worst case of over 30 years. Below that, only memory limits its length.

@@ -20,12 +20,16 @@ const narrow_rounds = 3
 // The pictures from `start` to just before `end` of a shot, and the copy that would speed them up.
 data Piece { shot: Size, start: Int, end: Int, faster: File, is_chosen: Bool = false }
 
+// How drives are compared. One with a high speed and a long seek reads a whole piece soonest, but
+// may be too slow where a small pool makes it seek again and again.
+type Seeks = per_piece | per_frame
+
 // Returns none if no copy was found that shortens the stalls.
 pub fn find(film: Film, plan: Plan) -> Advice? {
-  with_listed = search(film, plan, none)
+  with_listed = search_drives(film, plan, none)
   if with_listed?.stall_time == 0 { return with_listed }
   drive = drive_to_get(film) else return with_listed
-  with_new = search(film, plan, drive)
+  with_new = search_drives(film, plan, drive)
   if with_new?.stall_time == 0 { with_new } else { with_listed else with_new }
 }
 
@@ -35,8 +39,19 @@ fn extended(film: Film, new_drive: Drive?, copies: [File]) -> Film {
   result
 }
 
-fn search(film: Film, plan: Plan, new_drive: Drive?) -> Advice? {
-  var pieces = pieces_to_speed_up(extended(film, new_drive, []), plan)
+fn search_drives(film: Film, plan: Plan, new_drive: Drive?) -> Advice? {
+  equipped = extended(film, new_drive, [])
+  pieces = pieces_to_speed_up(equipped, plan, :per_piece)
+  first = search(film, plan, new_drive, pieces)
+  if first?.stall_time == 0 { return first }
+
+  other_pieces = pieces_to_speed_up(equipped, plan, :per_frame)
+  if other_pieces == pieces { return first }
+  other = search(film, plan, new_drive, other_pieces)
+  if other?.stall_time == 0 { other } else { first else other }
+}
+
+fn search(film: Film, plan: Plan, new_drive: Drive?, take pieces: List<Piece>) -> Advice? {
   var late = blame(film, plan), best: Advice? = none, round = 0, margin = 0
   while not late.is_empty() {
     if choose(edit pieces, late, margin) {
@@ -80,14 +95,15 @@ fn choose(edit pieces: [Piece], late: [(Int, Int)], margin: Int) -> Bool {
 }
 
 // The pieces that some drive would read faster than the drives that have them now.
-fn pieces_to_speed_up(film: Film, plan: Plan) -> List<Piece> {
+fn pieces_to_speed_up(film: Film, plan: Plan, seeks: Seeks) -> List<Piece> {
   var pieces = List<Piece>()
   piece_length = piece_seconds * film.rate.nominal()
   for index, shot in film.shots {
     for start in shot.start..shot.end() by piece_length {
       end = min(start + piece_length, shot.end())
       bytes = film.clips[shot.clip].frame_bytes
-      times = film.drives.map(drive => drive.seek + drive.transfer_time(bytes) * (end - start))
+      frames_per_seek = if seeks is :per_piece { end - start } else { 1 }
+      times = film.drives.map(drive => drive.seek + drive.transfer_time(bytes) * frames_per_seek)
       fastest = times.find_min_by(time => time) else panic("a film has a drive")
 
       var is_slower = false

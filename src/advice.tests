@@ -18,6 +18,17 @@ test "a new drive is suggested if no listed one is fast enough, under a name tha
   expect advised(film) == Advice { new_drive, copies, stall_time: 0 }
 }
 
+test "a drive with a high speed and a long seek doesn't hide a better one" {
+  equipment = "rate 24000/1001\npool 14MB\ndrive raid 2400MB/s seek 41.666ms"
+  clips = "clip a 3MB on raid\nclip b 3MB on raid"
+  shots = "shot b 0-1\ndissolve 2\nshot a 1-2\nshot a 0-8"
+  listed = each("", "drive stick 400MB/s seek 0.1ms")
+  found = advised(timeline.parse("{equipment}\n{listed}\n{clips}\n{shots}"))
+    else panic("a copy would help")
+  expect found.stall_time == 0
+  expect (found.new_drive is none) == (listed != "")
+}
+
 test "a pool with no room to read ahead stalls on any drive, and the report says so" {
   slow = on_one_drive("1MB", "10MB/s seek 0ms", "shot a 0-9")
   expect report.suggestion(slow, advised(slow))
@@ -34,7 +45,7 @@ test "pasting the suggested lines does just what the report says" (sketch: Sketc
   found = find(film, plan)
 
   // With room for two of the largest pictures, a fast enough drive always keeps up.
-  if film.pool >= 12_000_000 { expect found?.stall_time == 0 }
+  if film.pool >= 2 * samples.largest_picture(film) { expect found?.stall_time == 0 }
 
   lines = report.suggestion(film, found).lines().filter(line => line.starts_with("  "))
   pasted = timeline.parse(sketch.text() + lines.join("\n"))

@@ -15,6 +15,8 @@ test "each picture has the frames of the shots that cover it" (sketch: Sketch) {
   footage = expand(film)
   sources = footage.frames.map(frame => (Int(film.files[frame.file].clip), Int(frame.number)))
   expect sources.is_sorted() and Set.of(sources).size == sources.size
+  expect footage.frames.map(frame => Int(frame.file))
+    == sources.map(((clip, number)) => samples.file_of(film, clip, number))
   expect footage.pictures.size == film.length()
   expect footage.pictures.sum(picture => picture.duration) == film.rate.due(film.length())
   for position, picture in footage.pictures {

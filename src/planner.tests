@@ -27,6 +27,16 @@ test "the pool has to hold both frames of a dissolve" {
   expect make(on_one_drive("2MB", "50MB/s seek 10ms", shots)).showings.size == 4
 }
 
+test "a film is refused only if a picture is larger than the pool" (sketch: Sketch) {
+  film = sketch.film()
+  bytes = samples.largest_picture(film)
+  expect make(Film { ..film, pool: bytes }) succeeds
+
+  sizes = List.filled_by(film.length(), position => samples.bytes_at(film, position))
+  position = sizes.find(bytes) else panic("some picture is the largest")
+  expect make(Film { ..film, pool: bytes - 1 }) fails PoolTooSmall { position, bytes }
+}
+
 test "a loop that fits in the pool is read once" {
   made = make(on_one_drive("10MB", "1MB/s seek 1s", "shot a 0-9\n".repeat(20)))
   expect made.reads.size == 10 and made.seeks == 1 and made.stall_time == 0
@@ -46,7 +56,7 @@ test "kept frames give way when prefetching needs their room" {
   expect make(film).stall_time == 0
 }
 
-data PlainRead { position: Int, clip: Int, number: Int, bytes: Int, drive: Int, ready: Int }
+data PlainRead { position: Int, file: Int, number: Int, bytes: Int, drive: Int, ready: Int }
 
 // A plain player, which reads in display order as far ahead as fits. Returns when each picture
 // appears.
@@ -55,14 +65,9 @@ fn plain_times(film: Film) -> List<Int> {
   for position in 0..film.length() {
     for (clip, number) in Set.of(samples.frames_at(film, position)) {
       bytes = film.clips[clip].frame_bytes
-      wanted.push(PlainRead {
-        position,
-        clip,
-        number,
-        bytes,
-        drive: film.files[clip].drive,
-        ready: 0,
-      })
+      file = samples.file_of(film, clip, number)
+      drive = film.files[file].drive
+      wanted.push(PlainRead { position, file, number, bytes, drive, ready: 0 })
     }
   }
 
@@ -73,7 +78,7 @@ fn plain_times(film: Film) -> List<Int> {
       if held + next.bytes > film.pool { break }
       drive = film.drives[next.drive]
       before = started.last_where(read => read.drive == next.drive)
-      is_next = before?.clip == next.clip and before?.number == next.number - 1
+      is_next = before?.file == next.file and before?.number == next.number - 1
       seek = if is_next { 0 } else { drive.seek }
       transfer = (next.bytes * 1_000_000_000).ceil_div(drive.bytes_per_second)
       ready = max(now, before?.ready else 0) + seek + transfer

@@ -1,5 +1,5 @@
 // Films for the tests of other modules.
-import ./film { Film }
+import ./film { Clip, Drive, File, Film, Rate, Shot, max_frames }
 import ./timeline
 
 // Generated films are small and use few clips, so that their frames often repeat or adjoin.
@@ -7,38 +7,109 @@ pub type ClipName = a | b | c
 pub type Small = Int where 0 <= it <= 12
 pub type Tiny = Int where 0 <= it <= 3
 pub data Edit { clip: ClipName, first: Small, extra_frames: Small, dissolve: Small }
-pub data Device { speed: Tiny, seek: Tiny }
+pub data Device { speed: Speed, seek: Tiny }
+pub data Source { size: FrameSize, drive: Tiny }
+pub data Duplicate { clip: ClipName, first: Small, extra_frames: Small, drive: Tiny }
+
+// At the low rates, these short shots can last for over a second, or over ten.
+pub table Pace | pictures: Int | seconds: Int {
+  six          | 6             | 1
+  pal          | 25            | 1
+  three        | 3             | 1
+  fractional   | 24000         | 1001
+  one          | 1             | 1
+}
+
+// A drive's timings follow the rate, so that every rate has films that stall and films that don't.
+pub table Speed | bytes_per_picture: Int {
+  slow          | 1_000_000
+  fair          | 2_000_000
+  good          | 4_000_000
+  fast          | 8_000_000
+  crawling      | 300_001
+  racing        | 100_000_000
+}
+
+pub table FrameSize | bytes: Int {
+  small             | 1_000_000
+  medium            | 2_000_000
+  large             | 3_000_000
+  odd               | 333_333
+}
 
 pub data Sketch {
   opening: Edit,
   edits: List<Edit>,
-  devices: [Device; 2],
-  spare_pool: Small,
-  is_fractional: Bool,
-} where edits.size <= 12
+  pace: Pace,
+  devices: [Device; 4],
+  extra_drives: Tiny,    // the timeline lists one of the devices, and this many more
+  sources: [Source; 3],  // by clip
+  copies: List<Duplicate>,
+  spare_pool: Small,  // with none, the largest picture only just fits
+} where edits.size <= 12 and copies.size <= 6
 
-// Clips a and b share a drive. The pool always has room for two of the largest frames.
-pub fn Sketch.text(self) -> Text {
-  var text = "rate {if @is_fractional { "24000/1001" } else { "25" }}\n"
-  text.add("pool {6 + @spare_pool * @spare_pool / 2}MB\n")
-  for index, device in @devices {
-    text.add("drive d{index} {25 << device.speed}MB/s seek {device.seek * 20}ms\n")
+// The film that the sketch stands for, made without the parser.
+pub fn Sketch.film(self) -> Film {
+  rate = Rate { pictures: @pace.pictures, seconds: @pace.seconds }
+  per_second = @pace.pictures.ceil_div(@pace.seconds)
+  var film = Film { rate, pool: 1, drives: [], clips: [], files: [], shots: [] }
+  for index, device in @devices[..@extra_drives + 1] {
+    bytes_per_second = device.speed.bytes_per_picture * per_second
+    seek = device.seek * (500_000 / per_second) * 1000
+    film.drives.push(Drive { name: "d{index}", bytes_per_second, seek })
   }
 
-  text.add("clip a 1MB on d0\nclip b 2MB on d0\nclip c 3MB on d1\n")
-  var unmixed = 0
+  for clip, source in @sources {
+    film.clips.push(Clip { name: ClipName.all[clip].name, frame_bytes: source.size.bytes })
+    drive = source.drive % film.drives.size
+    film.files.push(File { clip, drive, first: 0, last: max_frames })
+  }
+
+  for Duplicate { clip, first, extra_frames, drive } in @copies {
+    last = first + extra_frames
+    film.files.push(File { clip: Int(clip), drive: drive % film.drives.size, first, last })
+  }
+
+  var end = 0, unmixed = 0
   for step in [@opening] + @edits {
     length = step.extra_frames + 1
     overlap = min(step.dissolve, min(unmixed, length))
-    if overlap > 0 { text.add("dissolve {overlap}\n") }
-    text.add("shot {step.clip.name} {step.first}-{step.first + step.extra_frames}\n")
+    film.shots.push(Shot { clip: Int(step.clip), first: step.first, length, start: end - overlap })
     unmixed = length - overlap
+    end += unmixed
+  }
+
+  film.pool = largest_picture(film) + @spare_pool * @spare_pool * 500_000
+  film
+}
+
+pub fn Sketch.text(self) -> Text { text_of(@film()) }
+
+// Writes a timeline for a film whose first files are its clips' own, as a sketch's are.
+pub fn text_of(film: Film) -> Text {
+  var text = "rate {film.rate.pictures}/{film.rate.seconds}\npool {film.pool}B\n"
+  for drive in film.drives {
+    text.add("drive {drive.name} {drive.bytes_per_second}B/s seek {drive.seek / 1000}us\n")
+  }
+
+  for index, file in film.files {
+    (clip, drive) = (film.clips[file.clip], film.drives[file.drive])
+    if index < film.clips.size {
+      text.add("clip {clip.name} {clip.frame_bytes}B on {drive.name}\n")
+    } else {
+      text.add("copy {clip.name} {file.first}-{file.last} to {drive.name}\n")
+    }
+  }
+
+  var end = 0
+  for shot in film.shots {
+    if shot.start < end { text.add("dissolve {end - shot.start}\n") }
+    text.add("shot {film.clips[shot.clip].name} {shot.first}-{shot.first + shot.length - 1}\n")
+    end = shot.start + shot.length
   }
 
   text
 }
-
-pub fn Sketch.film(self) -> Film { timeline.parse(@text()) }
 
 // A film at 25 pictures a second, whose clips a, b and c have 1MB frames and share a drive.
 pub fn on_one_drive(pool: Str, drive: Str, shots: Str) -> Film {
@@ -51,4 +122,19 @@ pub fn frames_at(film: Film, position: Int) -> List<(Int, Int)> {
   film.shots
     .filter(shot => shot.start <= position < shot.start + shot.length)
     .map(shot => (Int(shot.clip), shot.first + position - shot.start))
+}
+
+// The bytes of the different frames on the screen at a position.
+pub fn bytes_at(film: Film, position: Int) -> Int {
+  Set.of(frames_at(film, position)).keys().sum(((clip, _)) => film.clips[clip].frame_bytes)
+}
+
+pub fn largest_picture(film: Film) -> Int {
+  List.filled_by(film.length(), position => bytes_at(film, position)).max() else 0
+}
+
+// The file that a frame is read from, which is the last one that has it.
+pub fn file_of(film: Film, clip: Int, number: Int) -> Int {
+  film.files.find_last_where(file => file.clip == clip and file.first <= number <= file.last)
+    else panic("a clip's own file has all of its frames")
 }

@@ -1,3 +1,5 @@
+import ./samples { Sketch }
+
 const header = "rate 24\npool 1GB\ndrive usb 90MB/s seek 14ms\nclip market 6MB on usb\n"
 
 fn refusal(text: Str) -> Text {
@@ -24,6 +26,10 @@ test "a dissolve overlaps its two shots" {
   }
 
   expect parsed.length() == 13
+}
+
+test "a film that's written out reads back the same" (sketch: Sketch) {
+  expect parse(sketch.text()) == sketch.film()
 }
 
 test after_header {
