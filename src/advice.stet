@@ -29,8 +29,13 @@ pub fn find(film: Film, plan: Plan) -> Advice? {
   with_listed = search_drives(film, plan, none)
   if with_listed?.stall_time == 0 { return with_listed }
   drive = drive_to_get(film) else return with_listed
-  with_new = search_drives(film, plan, drive)
-  if with_new?.stall_time == 0 { with_new } else { with_listed else with_new }
+  better(with_listed, search_drives(film, plan, drive))
+}
+
+// The advice that leaves less time in stalls, or the first if they tie.
+fn better(take first: Advice?, take other: Advice?) -> Advice? {
+  if first is some(a) and other is some(b) and b.stall_time < a.stall_time { return other }
+  first else other
 }
 
 fn extended(film: Film, new_drive: Drive?, copies: [File]) -> Film {
@@ -47,8 +52,7 @@ fn search_drives(film: Film, plan: Plan, new_drive: Drive?) -> Advice? {
 
   other_pieces = pieces_to_speed_up(equipped, plan, :per_frame)
   if other_pieces == pieces { return first }
-  other = search(film, plan, new_drive, other_pieces)
-  if other?.stall_time == 0 { other } else { first else other }
+  better(first, search(film, plan, new_drive, other_pieces))
 }
 
 fn search(film: Film, plan: Plan, new_drive: Drive?, take pieces: List<Piece>) -> Advice? {

@@ -38,6 +38,16 @@ test "a pool with no room to read ahead stalls on any drive, and the report says
     == "No copy was found that shortens the stalls. Try a larger pool.\n"
 }
 
+test "if nothing makes the film smooth, the copies that help most are suggested" {
+  film = on_one_drive("1MB", "10MB/s seek 0ms", "drive stick 12MB/s seek 0ms\nshot a 0-9")
+  expect advised(film)?.stall_time == 18_000_000
+
+  // A new drive isn't suggested if a listed one does as well.
+  equipped = on_one_drive("1MB", "10MB/s seek 0ms", "drive stick 500MB/s seek 0.1ms\nshot a 0-9")
+  copies: List<File> = [File { clip: 0, drive: 1, first: 0, last: 9 }]
+  expect advised(equipped) == Advice { new_drive: none, copies, stall_time: 18_000_000 }
+}
+
 test "pasting the suggested lines does just what the report says" (sketch: Sketch) {
   film = sketch.film()
   plan = planner.make(film)
@@ -46,6 +56,12 @@ test "pasting the suggested lines does just what the report says" (sketch: Sketc
 
   // With room for two of the largest pictures, a fast enough drive always keeps up.
   if film.pool >= 2 * samples.largest_picture(film) { expect found?.stall_time == 0 }
+
+  if found is some(advice) {
+    expect advice.stall_time < plan.stall_time
+    expect advice.copies.any(file => file.drive == film.drives.size)
+      == (advice.new_drive is not none)
+  }
 
   lines = report.suggestion(film, found).lines().filter(line => line.starts_with("  "))
   pasted = timeline.parse(sketch.text() + lines.join("\n"))
