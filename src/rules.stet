@@ -7,6 +7,7 @@ import ./plan { Plan, Read, Showing }
 
 pub spec fn is_safe(film: Film, plan: Plan) -> Bool {
   reads_exist(film, plan.reads)
+    and reads_latest_copies(film, plan.reads)
     and stays_within_pool(film, plan.reads)
     and obeys_drives(film, plan.reads)
     and supplies_every_shot(film, plan)
@@ -24,6 +25,17 @@ spec fn exists(film: Film, read: Read) -> Bool {
     and file.drive < film.drives.size
     and file.first <= read.number <= file.last
     and 0 <= read.start <= read.ready <= read.discard
+}
+
+// No read is from a file whose frame a later file has too.
+spec fn reads_latest_copies(film: Film, reads: [Read]) -> Bool {
+  every index, file in film.files {
+    every read in reads {
+      if read.file < index and film.files[read.file].clip == file.clip {
+        not (file.first <= read.number <= file.last)
+      }
+    }
+  }
 }
 
 spec fn size_of(film: Film, read: Read) -> Int {
@@ -130,6 +142,7 @@ pub fn check(film: Film, plan: Plan) -> Bool {
   claim if result { is_safe(film, plan) }
 
   check_reads(film, plan.reads)
+    and check_copies(film, plan.reads)
     and check_pool(film, plan.reads)
     and check_drives(film, plan.reads)
     and check_shots(film, plan)
@@ -146,6 +159,71 @@ fn check_reads(film: Film, reads: [Read]) -> Bool {
       and file.first <= read.number <= file.last
       and 0 <= read.start <= read.ready <= read.discard
   })
+}
+
+// The file that a read takes its frame from. Keys sort frames by clip, and then by number.
+data Origin { key: Int, file: u32 }
+
+fn frame_key(clip: Size, number: Int) -> Int { clip * (1 << 32) + number }
+
+fn origin_of(film: Film, read: Read) -> Origin {
+  Origin { key: frame_key(film.files[read.file].clip, read.number), file: read.file }
+}
+
+fn last_file_by_clip(film: Film) -> List<Int> {
+  claim result.size == film.clips.size
+  claim every index, file in film.files {
+    if file.clip < result.size { index <= result[file.clip] }
+  }
+
+  var last_files = List.filled(film.clips.size, 0)
+  for index, file in film.files {
+    if file.clip < last_files.size { last_files[file.clip] = index }
+  }
+
+  last_files
+}
+
+fn check_copies(film: Film, reads: [Read]) -> Bool {
+  proved require reads_exist(film, reads)
+  claim if result { reads_latest_copies(film, reads) }
+
+  // Most clips have no copies, and leaving their reads out saves sorting them.
+  last_files = last_file_by_clip(film)
+  var origins = List<Origin>()
+  for index, read in reads {
+    invariant every done in reads[..index] {
+      if done.file < last_files[film.files[done.file].clip] { origins.has(origin_of(film, done)) }
+    }
+
+    if read.file < last_files[film.files[read.file].clip] { origins.push(origin_of(film, read)) }
+  }
+
+  origins.sort_by_int(origin => origin.key)
+  for index, file in film.files {
+    (first, last) = (frame_key(file.clip, file.first), frame_key(file.clip, file.last))
+    if not none_older(origins, first, last, index) { return false }
+  }
+
+  true
+}
+
+// Whether no frame with a key from `first` to `last` comes from a file before this one.
+fn none_older(origins: [Origin], first: Int, last: Int, file: Size) -> Bool {
+  proved require every i in 0..origins.size {
+    every j in 0..i { origins[j].key <= origins[i].key }
+  }
+
+  claim result
+    == every origin in origins { origin.file >= file or not (first <= origin.key <= last) }
+
+  from = origins.partition_point(origin => origin.key < first)
+  for at in from..origins.size {
+    if origins[at].key > last { break }
+    if origins[at].file < file { return false }
+  }
+
+  true
 }
 
 // The bytes that the pool gains at some time, or loses if they're negative.

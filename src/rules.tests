@@ -47,6 +47,29 @@ test "a wrong or missing frame is rejected" {
   expect not accepts((edit changed) => for edit read in changed.reads { read.number += 1 })
 }
 
+test "a frame has to come from the last file that has it" {
+  shots = "shot a 4-6"
+  made = planner.make(on_one_drive("2MB", "50MB/s seek 50ms", "copy a 0-9 to usb\n{shots}"))
+  (later, is_accepted) = each(
+    ("a 0-3", true),
+    ("a 0-4", false),
+    ("a 5-5", false),
+    ("a 6-9", false),
+    ("a 7-9", true),
+    ("b 0-9", true),
+  )
+
+  copies = "copy a 0-9 to usb\ncopy {later} to usb"
+  expect check(on_one_drive("2MB", "50MB/s seek 50ms", "{copies}\n{shots}"), made) == is_accepted
+}
+
+test "a plan that ignores the copies is accepted only if none has its frames" (sketch: Sketch) {
+  film = sketch.film()
+  made = planner.make(Sketch { ..sketch, copies: [] }.film())
+  expect check(film, made)
+    == made.reads.all(read => samples.file_of(film, read.file, read.number) == read.file)
+}
+
 test "a picture that's cut short by the next is rejected" {
   roomy = on_one_drive("1GB", "50MB/s seek 50ms", "shot a 0-1")
   var changed = planner.make(roomy)
