@@ -26,6 +26,9 @@ table Strategy  | keeps_repeats: Bool | tuning_in_eighths: Tuning? {
 // Returns the first smooth plan that a strategy gives, or else the one that loses the least time.
 pub fn make(film: Film) -> Plan {
   claim if succeeds { rules.is_safe(film, result) }
+  claim if succeeds {
+    (result.stall_time == 0) == rules.keeps_time(film, result.showings)
+  }
 
   expanded = footage.expand(film)
   (position, bytes) = expanded.largest_picture()
@@ -39,6 +42,7 @@ pub fn make(film: Film) -> Plan {
   }
 
   if not rules.check(film, best) { panic("the planner made an unsafe plan") }
+  proof rules.no_stall_time_means_smooth(film, best)
   best
 }
 

@@ -12,6 +12,7 @@ pub spec fn is_safe(film: Film, plan: Plan) -> Bool {
     and obeys_drives(film, plan.reads)
     and supplies_every_shot(film, plan)
     and shows_in_turn(film, plan.showings)
+    and states_its_stall_time(film, plan)
 }
 
 // Every read is of a frame that its file has, and the frame is kept until it has been read.
@@ -119,11 +120,45 @@ spec fn shows_in_turn(film: Film, showings: [Showing]) -> Bool {
   }
 }
 
+// How long after it's due this picture appears, counting from the first.
+pub spec fn lateness(film: Film, showings: [Showing], position: Int) -> Int {
+  first = showings.first() else return 0
+  showing = showings.get(position) else return 0
+  showing.time - first.time - due(film, position)
+}
+
+// The plan shows the whole film and no more, and its stall time is how late the film ends.
+spec fn states_its_stall_time(film: Film, plan: Plan) -> Bool {
+  plan.showings.size == film.length()
+    and plan.stall_time == lateness(film, plan.showings, plan.showings.size - 1)
+}
+
 // Every picture appears exactly when it's due, counting from the first.
 pub spec fn keeps_time(film: Film, showings: [Showing]) -> Bool {
   every position in 0..showings.size {
     showings[position].time == showings[0].time + due(film, position)
   }
+}
+
+// Lost time is never made up, so a film that ends on time was on time throughout.
+pub proof fn no_stall_time_means_smooth(film: Film, plan: Plan) {
+  require is_safe(film, plan)
+  claim plan.stall_time >= 0
+  claim (plan.stall_time == 0) == keeps_time(film, plan.showings)
+
+  prove every position in 0..plan.showings.size {
+    0 <= lateness(film, plan.showings, position) <= plan.stall_time
+  } by {
+    lateness_never_falls(film, plan.showings, 0, position)
+    lateness_never_falls(film, plan.showings, position, plan.showings.size - 1)
+  }
+}
+
+proof fn lateness_never_falls(film: Film, showings: [Showing], from: Int, to: Int) {
+  require shows_in_turn(film, showings), 0 <= from <= to < showings.size
+  claim lateness(film, showings, from) <= lateness(film, showings, to)
+
+  if from < to { lateness_never_falls(film, showings, from, to - 1) }
 }
 
 // What "smooth" means to the viewer: each frame is there for all of its own slot on the clock.
@@ -147,6 +182,7 @@ pub fn check(film: Film, plan: Plan) -> Bool {
     and check_drives(film, plan.reads)
     and check_shots(film, plan)
     and check_showings(film, plan.showings)
+    and check_stall_time(film, plan)
 }
 
 fn check_reads(film: Film, reads: [Read]) -> Bool {
@@ -352,4 +388,12 @@ fn check_showings(film: Film, showings: [Showing]) -> Bool {
   }
 
   true
+}
+
+fn check_stall_time(film: Film, plan: Plan) -> Bool {
+  claim if result { states_its_stall_time(film, plan) }
+
+  if plan.showings.size != film.length() or plan.showings.is_empty() { return false }
+  last = plan.showings.size - 1
+  plan.stall_time == i128(plan.showings[last].time) - plan.showings[0].time - film.rate.due(last)
 }

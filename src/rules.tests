@@ -25,7 +25,10 @@ test "a pool that overflows for one nanosecond, or by one byte, is rejected" {
 test "a frame that's discarded early or shown early is rejected" {
   index = each(0..4)
   expect not accepts((edit changed) => changed.reads[index].discard -= 1)
-  expect not accepts((edit changed) => changed.showings[2].time -= 1)
+  expect not accepts((edit changed) => {
+    changed.showings[2].time -= 1
+    changed.stall_time -= 1
+  })
 }
 
 test "a dissolve that lacks either frame is rejected" {
@@ -74,7 +77,21 @@ test "a picture that's cut short by the next is rejected" {
   roomy = on_one_drive("1GB", "50MB/s seek 50ms", "shot a 0-1")
   var changed = planner.make(roomy)
   changed.showings[1].time -= 1
+  changed.stall_time -= 1
   expect not check(roomy, changed)
+}
+
+test "a stall time that isn't what the showings lose is rejected" {
+  expect planner.make(tight_film()).stall_time > 1
+  expect not accepts((edit changed) => changed.stall_time = 0)
+  expect not accepts((edit changed) => changed.stall_time += each(-1, 1))
+}
+
+test "a picture after the end of the film is rejected" {
+  expect not accepts((edit changed) => changed.showings.push(Showing {
+    ..changed.showings[2],
+    time: changed.showings[2].time + 40_000_000,
+  }))
 }
 
 // The claims allow a check that rejects everything, and a planner that always panics.
