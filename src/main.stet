@@ -8,9 +8,9 @@ import ./advice
 import ./film { Film }
 import ./plan { Plan }
 import ./planner
-import ./rapid_cuts
 import ./report
-import ./stalls { Stall }
+import ./rules
+import ./stalls
 import ./timeline
 import ./units
 
@@ -31,22 +31,38 @@ fn report_error(exit_code: u8, message: Str) -> u8 {
   io.report(exit_code, "prefetch: {system.unquoted_line(message)}")
 }
 
-fn full_report(film: Film, plan: Plan, found: [Stall]) -> Text {
-  var parts: List<Text> = [report.summary(film, plan)]
-  runs = rapid_cuts.find(film, plan)
-  if not runs.is_empty() { parts.push(report.rapid_runs(film, runs)) }
-  parts.push(report.verdict(film, plan, found))
-  if not found.is_empty() { parts.push(report.suggestion(film, advice.find(film, plan))) }
-  parts.join("\n")
+// After its overview, the report says "Smooth" if the plan keeps time, and otherwise "Not smooth".
+spec fn gives_true_verdict(film: Film, plan: Plan, output: [u8]) -> Bool {
+  overview = report.overview(film, plan).bytes
+  if rules.keeps_time(film, plan.showings) {
+    output == overview + "\nSmooth: the film plays without a stall.\n".bytes
+  } else {
+    (overview + "\nNot smooth: ".bytes).is_prefix_of(output)
+  }
 }
 
-fn main() -> u8 {
-  options = cli.read<Options>("prefetch") catch e { return cli.report(e) }
-  bytes = io.reader_or_stdin(options.timeline?.path()).read_all() catch e {
-    return report_error(bad_input, "{e}")
+fn full_report(film: Film, plan: Plan) -> Text {
+  claim gives_true_verdict(film, plan, result.bytes)
+
+  found = stalls.find(film, plan)
+  var text = "{report.overview(film, plan)}\n{report.verdict(film, plan, found)}"
+  if not found.is_empty() {
+    text.add("\n{report.suggestion(film, advice.find(film, plan))}")
   }
 
-  text = bytes.utf8() else return report_error(bad_input, "the timeline isn't UTF-8 text")
+  text
+}
+
+// Plans the timeline, prints the report or the CSV, and returns the exit code.
+fn run(text: Str, as_csv: Bool) -> u8 {
+  claim if result == smooth or result == stalled {
+    timeline.parse(text) returns film
+      and planner.make(film) returns plan
+      and rules.is_safe(film, plan)
+      and (result == smooth) == rules.keeps_time(film, plan.showings)
+      and (as_csv or (io.printed() is some(output) and gives_true_verdict(film, plan, output)))
+  }
+
   film = timeline.parse(text) catch e {
     place = if e.line is some(line) { "line {line}: " } else { "" }
     return report_error(bad_input, place + e.message)
@@ -58,16 +74,35 @@ fn main() -> u8 {
     return report_error(bad_input, "{needs}, but the pool has {film.pool.with_commas()}")
   }
 
-  found = stalls.find(film, plan)
   io.with_stdout(add => {
-    if options.plan {
-      report.write_reads(film, plan, add)
-    } else {
-      add(full_report(film, plan, found))
-    }
+    if as_csv { report.write_reads(film, plan, add) } else { add(full_report(film, plan)) }
   }) catch e {
     return report_error(output_lost, "the output is incomplete: {e.text()}")
   }
 
-  if found.is_empty() { smooth } else { stalled }
+  if plan.stall_time == 0 { smooth } else { stalled }
+}
+
+fn main() -> u8 {
+  // The claim on `run` is about the whole program: it has the input, the output and the exit code.
+  claim before run(text, as_csv) {
+    last io.Reader.read_all returned bytes
+      and bytes == text.bytes
+      and last cli.read<Options> returned options
+      and options.plan == as_csv
+  }
+
+  claim run.calls.size <= 1
+  claim result == bad_input
+    or cli.read<Options> failed _
+    or last run returned code and code == result
+  claim never uses Stdout except [run, cli.read, cli.report]
+
+  options = cli.read<Options>("prefetch") catch e { return cli.report(e) }
+  bytes = io.reader_or_stdin(options.timeline?.path()).read_all() catch e {
+    return report_error(bad_input, "{e}")
+  }
+
+  text = bytes.utf8() else return report_error(bad_input, "the timeline isn't UTF-8 text")
+  run(text, options.plan)
 }

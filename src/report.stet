@@ -9,6 +9,18 @@ import ./rapid_cuts { Run }
 import ./stalls { Stall }
 import ./units { size_text, time_text, timecode }
 
+pub const smooth = "Smooth: the film plays without a stall.\n"
+
+// The part of the report that comes before its verdict.
+pub fn overview(film: Film, plan: Plan) -> Text {
+  runs = rapid_cuts.find(film, plan)
+  if runs.is_empty() {
+    summary(film, plan)
+  } else {
+    "{summary(film, plan)}\n{rapid_runs(film, runs)}"
+  }
+}
+
 pub fn summary(film: Film, plan: Plan) -> Text {
   bytes = plan.reads.sum(read => i128(film.frame_bytes(read.file)))
   pictures = film.length().with_noun("picture")
@@ -22,7 +34,7 @@ pub fn summary(film: Film, plan: Plan) -> Text {
     """
 }
 
-pub fn rapid_runs(film: Film, runs: [Run]) -> Text {
+fn rapid_runs(film: Film, runs: [Run]) -> Text {
   var rows: List<List<Text>> = [["from", "shots", "buffered", "of pool"]]
   for run in runs {
     rows.push([
@@ -38,7 +50,9 @@ pub fn rapid_runs(film: Film, runs: [Run]) -> Text {
 }
 
 pub fn verdict(film: Film, plan: Plan, found: [Stall]) -> Text {
-  if found.is_empty() { return "Smooth: the film plays without a stall.\n" }
+  claim if found.is_empty() { result == smooth } else { result.starts_with("Not smooth: ") }
+
+  if found.is_empty() { return smooth }
 
   // A drive that can't keep up is late with frame after frame, so each shot gets just one row.
   var rows: List<List<Text>> = [["from", "to", "shot", "clip", "stalls", "lost"]]
