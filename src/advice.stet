@@ -3,12 +3,30 @@ import ./film { ByteCount, Drive, File, Film, second }
 import ./footage
 import ./plan { Plan }
 import ./planner
+import ./rules
 import ./stalls { Stall }
 
 pub data Advice {
   new_drive: Drive?,  // one to get, if the listed drives aren't enough
   copies: List<File>,
   stall_time: Int,  // what's left with these copies
+}
+
+// The film as it is once the advice has been followed.
+pub fn Advice.applied_to(self, film: Film) -> Film { extended(film, @new_drive, @copies) }
+
+// The film gets a safe plan that loses just this much time. If that's none, it never stalls.
+pub spec fn loses(film: Film, stall_time: Int) -> Bool {
+  planner.make(film) returns plan
+    and rules.is_safe(film, plan)
+    and plan.stall_time == stall_time
+    and (stall_time == 0) == rules.keeps_time(film, plan.showings)
+}
+
+// Following the advice loses just the time that it says, and that's less than before.
+spec fn is_true(film: Film, plan: Plan, found: Advice?) -> Bool {
+  advice = found else return true
+  loses(advice.applied_to(film), advice.stall_time) and advice.stall_time < plan.stall_time
 }
 
 // A long shot is copied in pieces of this length, so that a stall at its end doesn't copy it all.
@@ -26,6 +44,8 @@ type Seeks = per_piece | per_frame
 
 // Returns none if no copy was found that shortens the stalls.
 pub fn find(film: Film, plan: Plan) -> Advice? {
+  claim is_true(film, plan, result)
+
   with_listed = search_drives(film, plan, none)
   if with_listed?.stall_time == 0 { return with_listed }
   drive = drive_to_get(film) else return with_listed
@@ -45,6 +65,8 @@ fn extended(film: Film, new_drive: Drive?, copies: [File]) -> Film {
 }
 
 fn search_drives(film: Film, plan: Plan, new_drive: Drive?) -> Advice? {
+  claim is_true(film, plan, result)
+
   equipped = extended(film, new_drive, [])
   pieces = pieces_to_speed_up(equipped, plan, :per_piece)
   first = search(film, plan, new_drive, pieces)
@@ -56,8 +78,12 @@ fn search_drives(film: Film, plan: Plan, new_drive: Drive?) -> Advice? {
 }
 
 fn search(film: Film, plan: Plan, new_drive: Drive?, take pieces: List<Piece>) -> Advice? {
+  claim is_true(film, plan, result)
+
   var late = blame(film, plan), best: Advice? = none, round = 0, margin = 0
   while not late.is_empty() {
+    invariant is_true(film, plan, best)
+
     if choose(edit pieces, late, margin) {
       copies = merge(pieces.filter(piece => piece.is_chosen).map(piece => piece.faster))
       trial = planner.make(extended(film, new_drive, copies)) catch _ {
