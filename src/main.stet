@@ -6,6 +6,7 @@ import io
 import system
 import ./advice
 import ./film { Film }
+import ./pasting
 import ./plan { Plan }
 import ./planner
 import ./report
@@ -31,26 +32,30 @@ fn report_error(exit_code: u8, message: Str) -> u8 {
   io.report(exit_code, "prefetch: {system.unquoted_line(message)}")
 }
 
-// After its overview, the report says "Smooth" if the plan keeps time, and otherwise "Not smooth".
-spec fn gives_true_verdict(film: Film, plan: Plan, output: [u8]) -> Bool {
+// After its overview, the report says "Smooth" if the plan keeps time. Otherwise it says "Not
+// smooth", and ends with advice that's true of the timeline in `text`.
+spec fn is_truthful(text: Str, film: Film, plan: Plan, output: [u8]) -> Bool {
   overview = report.overview(film, plan).bytes
   if rules.keeps_time(film, plan.showings) {
-    output == overview + "\nSmooth: the film plays without a stall.\n".bytes
-  } else {
-    (overview + "\nNot smooth: ".bytes).is_prefix_of(output)
+    return output == overview + "\nSmooth: the film plays without a stall.\n".bytes
   }
+
+  verdict = report.verdict(film, plan, stalls.find(film, plan)).bytes
+  found = pasting.checked_advice(text, film, plan)
+  suggestion = report.suggestion(film, found).bytes
+  output == overview + "\n".bytes + verdict + "\n".bytes + suggestion
+    and "Not smooth: ".bytes.is_prefix_of(verdict)
+    and report.words_advice(film, found, suggestion)
+    and pasting.keeps_promise(text, film, found)
 }
 
-fn full_report(film: Film, plan: Plan) -> Text {
-  claim gives_true_verdict(film, plan, result.bytes)
+fn full_report(text: Str, film: Film, plan: Plan) -> Text {
+  claim is_truthful(text, film, plan, result.bytes)
 
   found = stalls.find(film, plan)
-  var text = "{report.overview(film, plan)}\n{report.verdict(film, plan, found)}"
-  if not found.is_empty() {
-    text.add("\n{report.suggestion(film, advice.find(film, plan))}")
-  }
-
-  text
+  opening = "{report.overview(film, plan)}\n{report.verdict(film, plan, found)}"
+  if found.is_empty() { return opening }
+  "{opening}\n{report.suggestion(film, pasting.checked_advice(text, film, plan))}"
 }
 
 // Plans the timeline, prints the report or the CSV, and returns the exit code.
@@ -60,7 +65,7 @@ fn run(text: Str, as_csv: Bool) -> u8 {
       and planner.make(film) returns plan
       and rules.is_safe(film, plan)
       and (result == smooth) == rules.keeps_time(film, plan.showings)
-      and (as_csv or (io.printed() is some(output) and gives_true_verdict(film, plan, output)))
+      and (as_csv or (io.printed() is some(output) and is_truthful(text, film, plan, output)))
   }
 
   film = timeline.parse(text) catch e {
@@ -75,7 +80,7 @@ fn run(text: Str, as_csv: Bool) -> u8 {
   }
 
   io.with_stdout(add => {
-    if as_csv { report.write_reads(film, plan, add) } else { add(full_report(film, plan)) }
+    if as_csv { report.write_reads(film, plan, add) } else { add(full_report(text, film, plan)) }
   }) catch e {
     return report_error(output_lost, "the output is incomplete: {e.text()}")
   }
@@ -97,6 +102,9 @@ fn main() -> u8 {
     or cli.read<Options> failed _
     or last run returned code and code == result
   claim never uses Stdout except [run, cli.read, cli.report]
+
+  // The claims take for granted that the check of the suggested lines passes, so it has to be run.
+  claim never uses advice.find except [pasting.checked_advice]
 
   options = cli.read<Options>("prefetch") catch e { return cli.report(e) }
   bytes = io.reader_or_stdin(options.timeline?.path()).read_all() catch e {

@@ -10,6 +10,7 @@ import ./stalls { Stall }
 import ./units { size_text, time_text, timecode }
 
 pub const smooth = "Smooth: the film plays without a stall.\n"
+const no_advice = "No copy was found that shortens the stalls. Try a larger pool.\n"
 
 // The part of the report that comes before its verdict.
 pub fn overview(film: Film, plan: Plan) -> Text {
@@ -72,30 +73,56 @@ pub fn verdict(film: Film, plan: Plan, found: [Stall]) -> Text {
     + unicode.format_table(rows, [:left, :left, :right, :left, :right, :right])
 }
 
-// The indented lines can be pasted into the timeline.
+// It opens by saying what the copies achieve, and ends with the lines that make them.
+pub spec fn words_advice(film: Film, found: Advice?, text: [u8]) -> Bool {
+  advice = found else return text == no_advice.bytes
+  outcome = if advice.stall_time == 0 {
+    " makes it smooth.\n".bytes
+  } else {
+    " leaves ".bytes + time_text(advice.stall_time).bytes + " of stalls".bytes
+  }
+
+  ("Copying ".bytes + extent(film, advice).bytes + outcome).is_prefix_of(text)
+    and appears_at(
+      text,
+      lines_to_add(film, advice).bytes,
+      text.size - lines_to_add(film, advice).size,
+    )
+}
+
 pub fn suggestion(film: Film, found: Advice?) -> Text {
-  Advice { new_drive, copies, stall_time } =
-    found else return "No copy was found that shortens the stalls. Try a larger pool.\n"
-  bytes = copies.sum(file => i128(file.last - file.first + 1) * film.clips[file.clip].frame_bytes)
-  outcome = if stall_time == 0 {
+  claim words_advice(film, found, result.bytes)
+
+  advice = found else return no_advice
+  outcome = if advice.stall_time == 0 {
     "makes it smooth"
   } else {
-    "leaves {time_text(stall_time)} of stalls, so try a larger pool too"
+    "leaves {time_text(advice.stall_time)} of stalls, so try a larger pool too"
   }
 
-  var text =
-    "Copying {copies.size.with_noun("stretch", "stretches")} ({size_text(bytes)}) {outcome}.\n"
-  var names = film.drives.map(drive => drive.name)
-  if new_drive is some(drive) {
+  var text = "Copying {extent(film, advice)} {outcome}.\n"
+  if advice.new_drive is not none { text.add("That takes a faster drive than those listed. ") }
+  text + "Add these lines to the timeline:\n" + lines_to_add(film, advice)
+}
+
+// How much there is to copy.
+fn extent(film: Film, advice: Advice) -> Text {
+  bytes =
+    advice.copies.sum(file => i128(file.last - file.first + 1) * film.clips[file.clip].frame_bytes)
+
+  "{advice.copies.size.with_noun("stretch", "stretches")} ({size_text(bytes)})"
+}
+
+// The indented lines that can be pasted at the end of the timeline.
+pub fn lines_to_add(film: Film, advice: Advice) -> Text {
+  var text = "", names = film.drives.map(drive => drive.name)
+  if advice.new_drive is some(drive) {
     names.push(drive.name)
-    text.add("That takes a faster drive than those listed. Add these lines to the timeline:\n")
     speed = drive.bytes_per_second / 1_000_000
     text.add("  drive {drive.name} {speed}MB/s seek {drive.seek / 1000}us\n")
-  } else {
-    text.add("Add these lines to the timeline:\n")
   }
 
-  for file in copies {
+  for file in advice.copies {
     text.add(
       "  copy {film.clips[file.clip].name} {file.first}-{file.last} to {names[file.drive]}\n"
     )

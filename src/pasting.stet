@@ -1,0 +1,36 @@
+// Checks that the suggested lines, once they're pasted, give the film that the advice was tried on.
+import ./advice { Advice }
+import ./film { Film }
+import ./plan { Plan }
+import ./report
+import ./timeline
+
+fn pasted(text: Str, film: Film, found: Advice) -> Text {
+  "{text}\n{report.lines_to_add(film, found)}"
+}
+
+// With the suggested lines at its end, the timeline is accepted and loses just the promised time.
+// It's still the editor's own film, on the same pool, and none of the listed drives has changed.
+pub spec fn keeps_promise(text: Str, film: Film, found: Advice?) -> Bool {
+  promised = found else return true
+  timeline.parse(pasted(text, film, promised)) returns after
+    and advice.loses(after, promised.stall_time)
+    and after.shots == film.shots
+    and after.clips == film.clips
+    and after.rate == film.rate
+    and after.pool == film.pool
+    and film.drives.is_prefix_of(after.drives)
+}
+
+// `film` is what `text` describes.
+pub fn checked_advice(text: Str, film: Film, plan: Plan) -> Advice? {
+  claim keeps_promise(text, film, result)
+
+  found = try advice.find(film, plan)
+  after = timeline.parse(pasted(text, film, found)) catch _ {
+    panic("the suggested lines can't be read")
+  }
+
+  if after != found.applied_to(film) { panic("the suggested lines don't match the advice") }
+  found
+}

@@ -1,0 +1,11 @@
+import ./planner
+
+// The claim allows a check that always panics, and this is the text that's likeliest to trip it.
+test "the lines can be pasted however the timeline ends, and whatever its names are" {
+  (clip, drive) = each(("a", "usb"), ("Ìbàdàn,\"night\"", "ssd"), ("to", "copy"))
+  ending = each("", "\n", "\r", " # no line break")
+  equipment = "\u{feff}rate 25\npool 2MB\ndrive {drive} 10MB/s seek 0ms"
+  text = "{equipment}\nclip {clip} 1MB on {drive}\nshot {clip} 1999999991-2000000000{ending}"
+  film = timeline.parse(text)
+  expect checked_advice(text, film, planner.make(film))?.stall_time == 0
+}
