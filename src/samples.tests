@@ -1,5 +1,6 @@
 // Films for the tests of other modules.
 import ./film { Clip, Drive, File, Film, Rate, Shot, max_frames }
+import ./plan { Plan }
 import ./timeline
 
 // Generated films are small and use few clips, so that their frames often repeat or adjoin.
@@ -137,4 +138,41 @@ pub fn largest_picture(film: Film) -> Int {
 pub fn file_of(film: Film, clip: Int, number: Int) -> Int {
   film.files.find_last_where(file => file.clip == clip and file.first <= number <= file.last)
     else panic("a clip's own file has all of its frames")
+}
+
+pub data Stay { bytes: Int, has_room_at: Int, seeks: Bool, ready: Int, discard: Int }
+
+// The soonest that each of a plan's reads could be ready, in the planned order, by the rules in
+// NOTES.md. It uses the times of the plan's pictures, and none of the times of its reads.
+pub fn earliest_stays(film: Film, plan: Plan) -> List<Stay> {
+  var stays = List<Stay>()
+  for index, read in plan.reads {
+    file = film.files[read.file]
+    drive = film.drives[file.drive]
+    bytes = film.clips[file.clip].frame_bytes
+    last = plan.showings.find_last_where(showing => showing.reads.has(u32(index)))
+      else panic("a frame is read and never shown")
+    discard = plan.showings[last].time + film.rate.due(last + 1) - film.rate.due(last)
+
+    // It has room once enough of the frames ahead of it in the order have been shown.
+    var has_room_at = stays.last()?.has_room_at else 0
+    loop {
+      held = stays.filter(stay => stay.discard > has_room_at)
+      if held.sum(stay => stay.bytes) + bytes <= film.pool { break }
+      has_room_at = held.map(stay => stay.discard).min() else panic("a frame is too large")
+    }
+
+    var start = has_room_at, seeks = true
+    ahead = plan.reads[..index]
+    if ahead.find_last_where(other => film.files[other.file].drive == file.drive) is some(before) {
+      start = max(start, stays[before].ready)
+      seeks = ahead[before].file != read.file or ahead[before].number + 1 != read.number
+    }
+
+    transfer = (bytes * 1_000_000_000).ceil_div(drive.bytes_per_second)
+    ready = start + transfer + if seeks { drive.seek } else { 0 }
+    stays.push(Stay { bytes, has_room_at, seeks, ready, discard })
+  }
+
+  stays
 }

@@ -1,0 +1,31 @@
+import ./planner
+import ./samples { Sketch }
+
+test "no read or picture waits longer than it has to, and no frame lingers" (sketch: Sketch) {
+  film = sketch.film()
+  made = planner.make(film)
+  stays = samples.earliest_stays(film, made)
+  expect made.reads.map(read => (read.ready, read.discard))
+    == stays.map(stay => (stay.ready, stay.discard))
+  expect made.seeks == stays.count(stay => stay.seeks)
+
+  // Playback waits for every read that the empty pool has room for.
+  var due = stays.filter(stay => stay.has_room_at == 0).map(stay => stay.ready).max() else 0
+  for position, showing in made.showings {
+    expect showing.time
+      == max(due, max(stays[showing.reads[0]].ready, stays[showing.reads[1]].ready))
+    due = showing.time + film.rate.due(position + 1) - film.rate.due(position)
+  }
+}
+
+// The stalls' shots, the advice and the CSV all find a picture's reads this way.
+test "each showing names the reads of its outgoing and incoming frames" (sketch: Sketch) {
+  film = sketch.film()
+  made = planner.make(film)
+  sources = made.reads.map(read => (Int(film.files[read.file].clip), Int(read.number)))
+  for position, showing in made.showings {
+    wanted = samples.frames_at(film, position)
+    expect sources[showing.reads[0]] == wanted.first()
+    expect sources[showing.reads[1]] == wanted.last()
+  }
+}
