@@ -1,5 +1,6 @@
 // These tests run the real main on a simulated machine.
 import server/scenarios { CommandResult, run_command }
+import ./samples { Sketch }
 
 const easy = """
   rate 25
@@ -100,4 +101,24 @@ test "--plan prints every read" with scenarios {
   with_tool(
     () => expect run_command("--plan", input: input) == CommandResult { exit_code: 1, stdout }
   )
+}
+
+test "the CSV has the checked plan's reads, in order of their starts" (sketch: Sketch)
+    with scenarios {
+  drawn = sketch.film()
+  made = planner.make(drawn)
+  var rows = List<(Int, Text)>()
+  for index, read in made.reads {
+    file = drawn.files[read.file]
+    shown = made.showings.first_where(showing => showing.reads.has(u32(index)))?.time else -1
+    frame = "{drawn.drives[file.drive].name},{drawn.clips[file.clip].name},{read.number}"
+    rows.push((read.start, "{frame},{read.start},{read.ready},{shown},{read.discard}"))
+  }
+
+  with_tool(() => {
+    printed = run_command("--plan", input: sketch.text())
+    expect printed.exit_code == Int(made.stall_time > 0)
+    expect printed.stdout.lines()[1..].join("\n")
+      == rows.sorted_by(row => row.0).map(row => row.1).join("\n")
+  })
 }

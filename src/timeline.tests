@@ -32,6 +32,12 @@ test "a film that's written out reads back the same" (sketch: Sketch) {
   expect parse(sketch.text()) == sketch.film()
 }
 
+test "a fraction of a byte or a nanosecond is never rounded in the plan's favor" {
+  parsed = parse("rate 24\npool 9.9B\ndrive d 7.9B/s seek 0.0011us\nclip a 2.1B on d\nshot a 0-0")
+  expect parsed.pool == 9 and parsed.clips[0].frame_bytes == 3
+  expect parsed.drives[0] == Drive { name: "d", bytes_per_second: 7, seek: 2 }
+}
+
 test after_header {
   "fade 3"                      => `5: expected rate, pool, drive, clip, shot, dissolve or copy, but found "fade"`
   "shot market"                 => `5: expected a line like "shot CLIP FIRST-LAST"`

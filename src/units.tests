@@ -1,6 +1,11 @@
 test parse_size {
   "1B", :floor                      => 1
   "1.5GB", :floor                   => 1_500_000_000
+  "2kB", :floor                     => 2_000
+  "2KB", :floor                     => 2_000
+  "2TB", :floor                     => 2_000_000_000_000
+  "2GiB", :floor                    => 2_147_483_648
+  "2TiB", :floor                    => 2_199_023_255_552
   "2MiB", :floor                    => 2_097_152
   "1.1KiB", :floor                  => 1126
   "1.1KiB", :ceiling                => 1127

@@ -27,6 +27,13 @@ grep '^  copy ' out >> film
 expect_exit 0 "$PROGRAM" < film
 expect_text out 'Smooth: the film plays without a stall.'
 
+# A verdict that nobody received mustn't exit as smooth.
+if [ -w /dev/full ]; then
+  expect_exit 3 sh -c '"$PROGRAM" film > /dev/full'
+  expect_exit 3 sh -c '"$PROGRAM" --plan film > /dev/full'
+  expect_text err 'the output is incomplete'
+fi
+
 expect_exit 2 "$PROGRAM" missing
 expect_text err 'no such file or folder'
 
