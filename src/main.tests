@@ -75,6 +75,16 @@ test "a film that stalls exits with 1, and its report says where" with scenarios
   )
 }
 
+test "the suggested lines have to go below any copies that are already listed" with scenarios {
+  with_tool(() => {
+    input = "{one_stall}\ncopy feast 0-99 to usb"
+    (_, some(lines)) = run_command("", input: input).stdout.cut_text("the end of the timeline:\n")
+      else panic("the report doesn't say where the lines go")
+    expect run_command("", input: "{input}\n{lines}").exit_code == 0
+    expect run_command("", input: "{one_stall}\n{lines}copy feast 0-99 to usb").exit_code == 1
+  })
+}
+
 test "the report says how full the pool is before rapid cuts" with scenarios {
   input = easy + "\nshot market 200-201\nshot market 300-301\nshot market 400-409"
   table_text = """

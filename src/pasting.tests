@@ -1,4 +1,5 @@
 import ./planner
+import ./samples { Sketch }
 
 // The claim allows a check that always panics, and this is the text that's likeliest to trip it.
 test "the lines can be pasted however the timeline ends, and whatever its names are" {
@@ -8,4 +9,10 @@ test "the lines can be pasted however the timeline ends, and whatever its names 
   text = "{equipment}\nclip {clip} 1MB on {drive}\nshot {clip} 1999999991-2000000000{ending}"
   film = timeline.parse(text)
   expect checked_advice(text, film, planner.make(film))?.stall_time == 0
+}
+
+test "the lines for a drawn film pass the check" (sketch: Sketch) {
+  film = sketch.film()
+  plan = planner.make(film)
+  expect checked_advice(sketch.text(), film, plan) == advice.find(film, plan)
 }

@@ -102,7 +102,10 @@ pub fn suggestion(film: Film, found: Advice?) -> Text {
 
   var text = "Copying {extent(film, advice)} {outcome}.\n"
   if advice.new_drive is not none { text.add("That takes a faster drive than those listed. ") }
-  text + "Add these lines to the timeline:\n" + lines_to_add(film, advice)
+
+  // A later copy wins, so one that's already listed could undo a line that was pasted above it.
+  place = if film.files.size > film.clips.size { "the end of the timeline" } else { "the timeline" }
+  text + "Add these lines to {place}:\n" + lines_to_add(film, advice)
 }
 
 // How much there is to copy.
