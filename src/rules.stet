@@ -149,7 +149,6 @@ pub proof fn no_stall_time_means_smooth(film: Film, plan: Plan) {
   prove every position in 0..plan.showings.size {
     0 <= lateness(film, plan.showings, position) <= plan.stall_time
   } by {
-    lateness_never_falls(film, plan.showings, 0, position)
     lateness_never_falls(film, plan.showings, position, plan.showings.size - 1)
   }
 }
