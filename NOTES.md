@@ -32,5 +32,7 @@ SPEC.md is a short brief. These are the choices that matter most, for the owner 
   go to the listed drive that reads them fastest, which is assumed to have space. If that isn't
   enough, it tries the one that's fastest with a seek for every frame, and then describes an SSD
   that would be enough. If nothing makes the film smooth, it gives the copies that help most.
+  A listed drive wins a tie with a new one.
+- Suggested lines go below any `copy` lines that are already there, and the report then says so.
 - A timeline is refused if its numbers are too large to add up: over two billion frames, over a
   million terabytes, or a worst case of over 30 years. Below that, only memory limits its length.

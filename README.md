@@ -61,22 +61,48 @@ A three-hour film at 24 pictures a second is planned in under 0.1s and 35MB, or 
 130MB if copies have to be found. A 100-hour film at 60 takes 5s and 2.4GB.
 
 ## What's proved
-These rules are checked on every run, before anything is printed, and a plan that broke one would
+**The plan is checked on every run,** before anything is printed, and a plan that broke a rule would
 stop the program. The check (src/rules.stet) is proved to accept a plan only if:
 - At no instant do its frames take more bytes than the pool has.
 - Every frame of every shot has been read when its picture appears, and is held until that picture
   ends. That includes both frames of a dissolve.
 - Each drive does one read at a time, of frames that it has, and no faster than its speed and seek
   time allow.
+- Each frame is read from the last copy that has it.
+- Its stall time is how late its last picture appears. That's none exactly when every picture is on
+  time, and each frame is then in the pool for the whole of its slot on the clock.
 
-It's also proved that the list of stalls is empty exactly when every picture appears on time, and
-that each frame of a checked plan is then in the pool for the whole of its slot on the clock.
+**The verdict is proved,** from the input to the output (src/main.stet). Apart from `--help`, the
+program exits with 0 or 1 only if it has a checked plan for the timeline that it read. It exits with
+0, and the report's verdict is "Smooth", if every picture of that plan is on time. Otherwise it exits
+with 1, and the verdict is "Not smooth".
+
+**The list of stalls is proved** to have each wait once, in order, with its position and its exact
+length, and to add up to the plan's stall time (src/stalls.stet). Printing it as a table, and choosing
+the shot to blame, are only tested.
+
+**The advice is checked on every run.** The program plans the film again with the copies, and reads
+the timeline again with the suggested lines at its end (src/pasting.stet). From that it's proved that
+if the report says "makes it smooth", the timeline with those lines at its end is accepted, and gets
+a checked plan with every picture on time. Its shots, clips, rate, pool and listed drives are
+unchanged. If the report says that some stalls are left, that plan loses that much time, and it's
+less than before. Writing that time in seconds, and the size of the copies, are only tested.
+
+Every proof is about the film as src/timeline.stet reads it, and about runs that finish. None says
+that the program won't panic or run out of memory, or that it accepts a good timeline.
 
 ## What's only tested
-- That the planner always finds a plan that passes the check, and that it never loses more time than
-  a player that reads in display order.
-- That it groups reads, keeps repeats and fills the pool before rapid cuts.
-- Reading the timeline, and printing the report, the CSV and the exit code. test/feature_film.py
-  replays the CSV of a three-hour film with code of its own.
-- That pasting the suggested lines does what the report says. The program plans the film again with
-  those copies before it suggests them.
+Most of these tests draw small films, with one to four drives, `copy` lines, five rates, and pools
+down to the size of the largest picture (src/samples.tests).
+- That the timeline is read correctly, and that the pool is called too small only if a picture
+  doesn't fit.
+- That the plan and the suggested lines always pass their checks, and that the plan never loses more
+  time than a player that reads in display order.
+- That the pool is as full before rapid cuts as the drives can make it in the planned order, and that
+  the report finds each run and its figure. With drives that have time to spare, it's full to within
+  a frame, less the picture that has just ended.
+- That it keeps repeats. That it groups reads, and orders them so that slow drives fill the pool, is
+  tested only on films that were made by hand.
+- That it finds copies that make a film smooth, if the pool holds two of the largest pictures.
+- The top of the report, the CSV, and exit codes 2 and 3. test/feature_film.py replays the CSV of a
+  three-hour film with code of its own.
