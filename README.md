@@ -72,10 +72,10 @@ stop the program. The check (src/rules.stet) is proved to accept a plan only if:
 - Its stall time is how late its last picture appears. That's none exactly when every picture is on
   time, and each frame is then in the pool for the whole of its slot on the clock.
 
-**The verdict is proved,** from the input to the output (src/main.stet). Apart from `--help`, the
-program exits with 0 or 1 only if it has a checked plan for the timeline that it read. It exits with
-0, and the report's verdict is "Smooth", if every picture of that plan is on time. Otherwise it exits
-with 1, and the verdict is "Not smooth".
+**The verdict is proved,** from the input to the output (src/main.stet). Once it has accepted its
+command line, the program exits with 0 or 1 only if it has a checked plan for the timeline that it
+read. It exits with 0, and the report's verdict is "Smooth", if every picture of that plan is on time.
+Otherwise it exits with 1, and the verdict is "Not smooth".
 
 **The list of stalls is proved** to have each wait once, in order, with its position and its exact
 length, and to add up to the plan's stall time (src/stalls.stet). Printing it as a table, and choosing

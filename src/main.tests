@@ -38,6 +38,7 @@ test "input that can't be used exits with 2" with scenarios {
     expect run_command("", input: "rate 24\npool 1GB") == refused("the timeline has no shots")
     expect run_command("", input: easy.replace("10MB", "1.5MB"))
       == refused("the picture at 00:00:01:15 needs 2,000,000 bytes, but the pool has 1,500,000")
+    expect run_command("--smooth easy").exit_code == 2
     scenarios.write_file("binary", [u8(0xff)])
     expect run_command("binary") == refused("the timeline isn't UTF-8 text")
   })
