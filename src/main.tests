@@ -76,6 +76,11 @@ test "a film that stalls exits with 1, and its report says where" with scenarios
   )
 }
 
+test "a shot on the line after a comment counts, though only a CR ends the comment" with scenarios {
+  input = one_stall.replace("0-2\n", "0-2  # the opening\r")
+  with_tool(() => expect run_command("", input: input) == run_command("", input: one_stall))
+}
+
 test "the suggested lines have to go below any copies that are already listed" with scenarios {
   with_tool(() => {
     input = "{one_stall}\ncopy feast 0-99 to usb"
