@@ -32,6 +32,38 @@ test "a film that's written out reads back the same" (sketch: Sketch) {
   expect parse(sketch.text()) == sketch.film()
 }
 
+// Unicode's mandatory line breaks.
+table Break           | text: Str {
+  lf                  | "\n"
+  cr_lf               | "\r\n"
+  cr                  | "\r"
+  vertical_tab        | "\u{b}"
+  form_feed           | "\u{c}"
+  next_line           | "\u{85}"
+  line_separator      | "\u{2028}"
+  paragraph_separator | "\u{2029}"
+}
+
+data Layout { is_indented: Bool, has_comment: Bool, ending: Break }
+
+test "every line is read and counted, however it's laid out" (
+  sketch: Sketch,
+  layouts: [Layout; 5],
+) {
+  plain = sketch.text()
+  lines = plain.lines()
+  var text = ""
+  for index, line in lines {
+    layout = layouts[index % layouts.size]
+    indent = if layout.is_indented { " \t" } else { "" }
+    comment = if layout.has_comment { "# shot a 0-9 in Ìbàdàn…" } else { "" }
+    text.add("{indent}{line}{comment}{layout.ending.text}")
+  }
+
+  expect parse(text) == sketch.film()
+  expect refusal(text + "rate 24") == "{lines.size + 1}: the rate is given twice"
+}
+
 test "a fraction of a byte or a nanosecond is never rounded in the plan's favor" {
   parsed = parse("rate 24\npool 9.9B\ndrive d 7.9B/s seek 0.0011us\nclip a 2.1B on d\nshot a 0-0")
   expect parsed.pool == 9 and parsed.clips[0].frame_bytes == 3
