@@ -26,6 +26,7 @@ SPEC.md is a short brief. These are the choices that matter most, for the owner 
 - Two dissolves can't overlap, so a picture has at most two frames.
 - Times are whole nanoseconds. A read's time is rounded up, and a picture's due time down. A fraction
   of a byte makes a frame larger, and a pool or a speed smaller.
+- A line, and any comment on it, ends at LF, CR LF, CR or any other of Unicode's line breaks.
 - Timecode starts at zero and is non-drop. Shots are numbered from 1.
 - Each copy is a file of its own, so moving to it takes a seek. Where copies overlap, the later line wins.
 - Suggested copies are whole shots, or ten-second pieces of long ones, joined where they touch. They

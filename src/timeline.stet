@@ -34,9 +34,19 @@ table usage_of(keyword: Str) -> Str? {
   else       => none
 }
 
+// An editor may show any of these as the end of a line, so a comment mustn't run on past one.
+fn with_plain_line_breaks(take text: Text) -> Text {
+  for line_break in ["\r\n", "\r", "\u{b}", "\u{c}", "\u{85}", "\u{2028}", "\u{2029}"] {
+    text = text.replace(line_break, "\n")
+  }
+
+  text
+}
+
 pub fn parse(text: Str) -> Film {
   var parser = Parser {}
-  for line in text.trim_prefix("\u{feff}").lines() {
+  plain = with_plain_line_breaks(text.trim_prefix("\u{feff}"))
+  for line in plain.lines() {
     parser.line += 1
     parser.add(line.cut('#').0.words().list())
   }
