@@ -1,5 +1,6 @@
 import ./planner
 import ./samples { Edit, Sketch, on_one_drive }
+import ./timeline
 
 test "a run is three or more shots in a row that each last under a second" {
   brief = "shot b 0-23\n"
@@ -16,6 +17,18 @@ test "the pool is full before rapid cuts that the drive couldn't keep up with" {
   plan = planner.make(film)
   expect plan.stall_time == 0
   expect find(film, plan) == [Run { start: 200, shots: 12, buffered: 29_000_000 }]
+}
+
+// The slow drive has a minute with nothing else to do, and needs 8s to fill the pool. Its last read
+// takes as long as two pictures, whose room can't be used again in time.
+test "a slow drive that's idle before its rapid cuts fills the pool for them" {
+  drives = "drive fast 400MB/s seek 1ms\ndrive slow 25MB/s seek 1ms"
+  var shots = "clip a 2MB on fast\nclip b 2MB on slow\nshot a 0-1499\n"
+  for cut in 0..9 { shots.add("shot b {cut * 100}-{cut * 100 + 11}\n") }
+  film = timeline.parse("rate 25\npool 200MB\n{drives}\n{shots}")
+  plan = planner.make(film)
+  expect plan.stall_time == 0
+  expect find(film, plan)[0].buffered >= 196_000_000
 }
 
 test "what's buffered matches a plain sum" (sketch: Sketch) {
