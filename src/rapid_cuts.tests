@@ -1,5 +1,6 @@
+import ./film { Clip, Drive, File, max_frames }
 import ./planner
-import ./samples { Edit, Sketch, on_one_drive }
+import ./samples { FrameSize, Montage, Sketch, on_one_drive }
 import ./timeline
 
 test "a run is three or more shots in a row that each last under a second" {
@@ -39,19 +40,6 @@ test "what's buffered matches a plain sum" (sketch: Sketch) {
     present = plan.reads.filter(read => read.ready <= time < read.discard)
     expect run.buffered == present.sum(read => film.clips[film.files[read.file].clip].frame_bytes)
   }
-}
-
-// A film that's sure to have a run of rapid cuts, with two long shots in which to fill the pool.
-data Montage { lead: Edit, cuts: [Edit; 3], rest: Sketch }
-
-fn Montage.film(self) -> Film {
-  var edits: List<Edit> = [Edit { ..@lead, extra_frames: 12 }]
-  for cut in @cuts {
-    edits.push(Edit { ..cut, extra_frames: cut.extra_frames % 5 })
-  }
-
-  edits.extend(@rest.edits.first_items(8))
-  Sketch { ..@rest, opening: Edit { ..@rest.opening, extra_frames: 12 }, edits, pace: :six }.film()
 }
 
 test "the runs match a plain search of the shots" (sketch: Sketch, montage: Montage) {
@@ -96,4 +84,43 @@ test "drives with time to spare fill the pool to within a frame" (montage: Monta
       else continue  // The rest of the film is in the pool.
     expect run.buffered + samples.bytes_at(film, run.start - 1) + largest > film.pool
   }
+}
+
+// The montage from its rapid cuts on, after an opening shot that has a quick drive to itself. No
+// drawn drive needs 12 pictures for a read, so the others have time to read all that they have. It
+// ends before there could be a second run, which would compete for the pool.
+fn Montage.after_a_rest(self, frame_bytes: Int) -> Film {
+  var film = @film()
+  cuts = copy film.shots[2..].first_items(6)
+  length = 12 * cuts.sum(shot => shot.length)
+  clip = film.clips.size
+  film.files.push(File { clip, drive: film.drives.size, first: 0, last: max_frames })
+  film.clips.push(Clip { name: "opening", frame_bytes })
+  film.drives.push(Drive { name: "quick", bytes_per_second: 600_000_000, seek: 0 })
+  film.pool += 2 * frame_bytes
+  film.shots = [Shot { clip, first: 0, length, start: 0 }]
+  for shot in cuts {
+    film.shots.push(Shot { ..shot, start: shot.start - cuts[0].start + length })
+  }
+
+  film
+}
+
+// This doesn't take the order as given. What isn't buffered is two frames of the opening shot, a
+// read that's under way on each other drive, and a gap that's too small for one more.
+test "idle drives fill the pool, however slow they are" (montage: Montage, opening: FrameSize) {
+  film = montage.after_a_rest(opening.bytes)
+  plan = planner.make(film)
+  run = find(film, plan)[0]
+  if plan.reads.all(read => read.ready <= plan.showings[run.start].time) { return }
+
+  var largest = List.filled(film.drives.size - 1, 0)  // by drive
+  for read in plan.reads {
+    if edit largest.get(film.files[read.file].drive) is some(bytes) {
+      bytes = max(bytes, film.frame_bytes(read.file))
+    }
+  }
+
+  gap = largest.max() else panic("a montage has a drive")
+  expect run.buffered + 2 * opening.bytes + largest.sum() + gap > film.pool
 }

@@ -86,6 +86,19 @@ pub fn Sketch.film(self) -> Film {
 
 pub fn Sketch.text(self) -> Text { text_of(@film()) }
 
+// A film that's sure to have a run of rapid cuts, with two long shots in which to fill the pool.
+pub data Montage { lead: Edit, cuts: [Edit; 3], rest: Sketch }
+
+pub fn Montage.film(self) -> Film {
+  var edits: List<Edit> = [Edit { ..@lead, extra_frames: 12 }]
+  for cut in @cuts {
+    edits.push(Edit { ..cut, extra_frames: cut.extra_frames % 5 })
+  }
+
+  edits.extend(@rest.edits.first_items(8))
+  Sketch { ..@rest, opening: Edit { ..@rest.opening, extra_frames: 12 }, edits, pace: :six }.film()
+}
+
 // Writes a timeline for a film whose first files are its clips' own, as a sketch's are.
 pub fn text_of(film: Film) -> Text {
   var text = "rate {film.rate.pictures}/{film.rate.seconds}\npool {film.pool}B\n"
