@@ -6,8 +6,9 @@ SPEC.md is a short brief. These are the choices that matter most, for the owner 
   unless the drive's previous read was the frame just before it in the same file. A drive that pauses
   keeps its place. Each drive reads one frame at a time, and drives don't slow each other down.
 - **May playback wait to start?** Yes. It starts once the pool has been filled, and that wait isn't a stall.
-- **How full is "full" before rapid cuts?** As full as the drives can make it in the planned order. Smooth
-  playback comes first, so a busy drive may leave it part full. The report gives the figure for each run.
+- **How full is "full" before rapid cuts?** As full as the planner finds that the drives can make it,
+  and an idle drive starts early to fill it. Smooth playback comes first, so a busy drive may leave it
+  part full. The report gives the figure for each run, which is also low if little of the film is left.
 - **What does a stall do?** The screen keeps its last picture, outside the pool, until the late one
   is ready. No picture is dropped, so all that follows is shown later.
 - **Is the pool one block of memory?** It's counted in bytes, as if it were paged. The plan gives no addresses.

@@ -52,7 +52,9 @@ really have: the verdict is only as good as they are. NOTES.md says how reads ar
 1. It keeps a frame for its next showing if everything in between fits in the pool (src/loads.stet).
 2. It runs the film backward to order the reads, in groups of neighboring frames (src/backward.stet).
 3. It plays the film forward, starting each read as soon as it has room and a drive (src/playback.stet).
-4. If that stalls, it tries other strategies (src/planner.stet), and then copies (src/advice.stet).
+4. If that stalls, it tries other strategies (src/planner.stet).
+5. It gives slow drives a head start, to fill the pool before rapid cuts (src/head_start.stet).
+6. If it still stalls, it tries copies (src/advice.stet).
 
 This is a search by rules of thumb. "Not smooth" means that it found no smooth plan, and not that
 there is none, and fewer copies than it suggests may do.
@@ -100,9 +102,10 @@ down to the size of the largest picture (src/samples.tests).
   time than a player that reads in display order.
 - That the pool is as full before rapid cuts as the drives can make it in the planned order, and that
   the report finds each run and its figure. With drives that have time to spare, it's full to within
-  a frame, less the picture that has just ended.
-- That it keeps repeats. That it groups reads, and orders them so that slow drives fill the pool, is
-  tested only on films that were made by hand.
+  a frame, less the picture that has just ended. Slow drives that are idle beforehand fill it to
+  within a few frames, and their head start never adds to a stall.
+- That it keeps repeats. That it groups reads, and that one drive fills the pool for rapid cuts while
+  it plays the shot before them, are tested only on films that were made by hand.
 - That it finds copies that make a film smooth, if the pool holds two of the largest pictures.
 - The top of the report, the CSV, and exit codes 2 and 3. test/feature_film.py replays the CSV of a
   three-hour film with code of its own.

@@ -14,3 +14,13 @@ pub data Plan {
   seeks: Int,
   stall_time: Int,
 }
+
+// When each read's frame first appears.
+pub fn Plan.first_shown(self) -> List<Int> {
+  var times = List.filled(@reads.size, 0)
+  for showing in reverse @showings {
+    for index in showing.reads { times[index] = showing.time }
+  }
+
+  times
+}

@@ -2,9 +2,11 @@
 import ./backward { Tuning }
 import ./film { Film }
 import ./footage { Footage }
-import ./loads
+import ./head_start
+import ./loads { Loads }
 import ./plan { Plan }
 import ./playback
+import ./rapid_cuts
 import ./rules
 
 // The film's largest picture, which doesn't fit in the pool.
@@ -23,7 +25,9 @@ table Strategy  | keeps_repeats: Bool | tuning_in_eighths: Tuning? {
   display_order | false               | none
 }
 
-// Returns the first smooth plan that a strategy gives, or else the one that loses the least time.
+// A plan, with what it takes to play it again in another order.
+data Draft { loads: Loads, order: List<u32>, plan: Plan }
+
 pub fn make(film: Film) -> Plan {
   claim if succeeds { rules.is_safe(film, result) }
   claim if succeeds {
@@ -34,19 +38,27 @@ pub fn make(film: Film) -> Plan {
   (position, bytes) = expanded.largest_picture()
   if bytes > film.pool { fail PoolTooSmall { position, bytes } }
 
-  var best = attempt(film, expanded, Strategy.all[0])
-  for strategy in Strategy.all[1..] {
-    if best.stall_time == 0 { break }
-    other = attempt(film, expanded, strategy)
-    if other.stall_time < best.stall_time { best = other }
-  }
-
+  best = search(film, expanded)
   if not rules.check(film, best) { panic("the planner made an unsafe plan") }
   proof rules.no_stall_time_means_smooth(film, best)
   best
 }
 
-fn attempt(film: Film, expanded: Footage, strategy: Strategy) -> Plan {
+// Takes the first smooth plan that a strategy gives, or else the one that loses the least time, and
+// gives its slow drives a head start if that helps.
+fn search(film: Film, expanded: Footage) -> Plan {
+  var best = attempt(film, expanded, Strategy.all[0])
+  for strategy in Strategy.all[1..] {
+    if best.plan.stall_time == 0 { break }
+    other = attempt(film, expanded, strategy)
+    if other.plan.stall_time < best.plan.stall_time { best = other }
+  }
+
+  reordered = with_head_start(film, expanded, best) else return best.plan
+  if merit(film, reordered) > merit(film, best.plan) { reordered } else { best.plan }
+}
+
+fn attempt(film: Film, expanded: Footage, strategy: Strategy) -> Draft {
   chosen = loads.choose(expanded, if strategy.keeps_repeats { film.pool } else { 0 })
   order = match strategy.tuning_in_eighths {
     some(eighths) => {
@@ -57,5 +69,17 @@ fn attempt(film: Film, expanded: Footage, strategy: Strategy) -> Plan {
     none => chosen.in_display_order()
   }
 
-  playback.simulate(film, expanded, chosen, order)
+  plan = playback.simulate(film, expanded, chosen, order)
+  Draft { loads: chosen, order, plan }
+}
+
+fn with_head_start(film: Film, expanded: Footage, draft: Draft) -> Plan? {
+  reads = try head_start.reorder(film, draft.plan)
+  playback.simulate(film, expanded, draft.loads, reads.map(read => draft.order[read]))
+}
+
+// Less time in stalls comes first, and then more in the pool before rapid cuts. A head start can
+// leave less there, if a drive that can't finish anyway takes room that a quicker one would fill.
+fn merit(film: Film, plan: Plan) -> (Int, i128) {
+  (-plan.stall_time, rapid_cuts.find(film, plan).sum(run => i128(run.buffered)))
 }

@@ -1,4 +1,4 @@
-import ./samples { Sketch, on_one_drive }
+import ./samples { Montage, Sketch, on_one_drive }
 
 const ms = 1_000_000
 
@@ -45,14 +45,14 @@ test "a loop that fits in the pool is read once" {
 test "large groups give way when prefetching needs their room" {
   shots = "shot c 20-34\nshot b 10-26\ndissolve 14\nshot a 0-20\nshot a 10-23"
   film = on_one_drive("9MB", "40MB/s seek 0ms", shots)
-  expect attempt(film, footage.expand(film), :large_groups).stall_time > 0
+  expect attempt(film, footage.expand(film), :large_groups).plan.stall_time > 0
   expect make(film).stall_time == 0
 }
 
 test "kept frames give way when prefetching needs their room" {
   shots = "shot c 0-12\ndissolve 8\nshot c 0-17\nshot a 10-24\nshot c 20-37"
   film = on_one_drive("9MB", "100MB/s seek 70ms", shots)
-  expect attempt(film, footage.expand(film), :small_groups).stall_time > 0
+  expect attempt(film, footage.expand(film), :small_groups).plan.stall_time > 0
   expect make(film).stall_time == 0
 }
 
@@ -99,12 +99,50 @@ fn plain_times(film: Film) -> List<Int> {
 test "playback matches a plain player, and the plan never loses more time" (sketch: Sketch) {
   film = sketch.film()
   plain = plain_times(film)
-  unplanned = attempt(film, footage.expand(film), :display_order)
+  unplanned = attempt(film, footage.expand(film), :display_order).plan
   expect unplanned.showings.map(showing => showing.time) == plain
   expect make(film).stall_time <= plain[plain.size - 1] - plain[0] - film.rate.due(plain.size - 1)
 }
 
 test "every strategy gives a safe plan" (sketch: Sketch, strategy: Strategy) {
   film = sketch.film()
-  expect rules.check(film, attempt(film, footage.expand(film), strategy))
+  expect rules.check(film, attempt(film, footage.expand(film), strategy).plan)
+}
+
+test "a head start loses no time, and keeps each drive's order" (
+  montage: Montage,
+  strategy: Strategy,
+) {
+  film = montage.film()
+  expanded = footage.expand(film)
+  before = attempt(film, expanded, strategy)
+  after = with_head_start(film, expanded, before) else return
+  expect rules.check(film, after)
+  for position, showing in after.showings {
+    expect showing.time - after.showings[0].time
+      <= before.plan.showings[position].time - before.plan.showings[0].time
+  }
+
+  for drive in 0..film.drives.size {
+    expect frames_from(film, after, drive) == frames_from(film, before.plan, drive)
+  }
+}
+
+fn frames_from(film: Film, plan: Plan, drive: Int) -> List<(u32, u32)> {
+  plan.reads
+    .filter(read => film.files[read.file].drive == drive)
+    .map(read => (read.file, read.number))
+}
+
+test "a head start never leaves the runs with less in all, unless it saves time" (
+  montage: Montage,
+) {
+  film = montage.film()
+  expanded = footage.expand(film)
+  drafts = Strategy.all.map(strategy => attempt(film, expanded, strategy).plan)
+  before = drafts.min_by(plan => plan.stall_time) else panic("there's a strategy")
+  after = make(film)
+  expect after.stall_time < before.stall_time
+    or rapid_cuts.find(film, after).sum(run => run.buffered)
+      >= rapid_cuts.find(film, before).sum(run => run.buffered)
 }

@@ -136,11 +136,7 @@ pub fn lines_to_add(film: Film, advice: Advice) -> Text {
 
 // Writes the plan itself as CSV, with a row for each read in order of its start.
 pub fn write_reads(film: Film, plan: Plan, add: fn([u8]) fails io.Error) {
-  var first_shown = List.filled(plan.reads.size, 0)
-  for showing in reverse plan.showings {
-    for index in showing.reads { first_shown[index] = showing.time }
-  }
-
+  first_shown = plan.first_shown()
   var by_start = List.filled_by(plan.reads.size, index => index)
   by_start.sort_by_int(index => plan.reads[index].start)
 
