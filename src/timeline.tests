@@ -109,6 +109,10 @@ test "the rate and the pool are required" {
   expect refusal("rate 24") == `0: the timeline needs a line like "pool 512MB"`
 }
 
+test "a range whose last number was typed twice is refused before it's planned" {
+  expect after_header("shot market 14700-1474714747").starts_with("5: the shots have more than ")
+}
+
 test "times that the planner couldn't add up are refused" {
   extreme = "drive tape 1B/s seek 9000000000s\nclip huge 500MB on tape\nshot huge 1-2000000000"
   expect after_header(extreme)
