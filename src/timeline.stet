@@ -44,6 +44,8 @@ fn with_plain_line_breaks(take text: Text) -> Text {
 }
 
 pub fn parse(text: Str) -> Film {
+  claim if succeeds { result.shots.sum(shot => shot.length) <= film.max_shown_frames }
+
   var parser = Parser {}
   plain = with_plain_line_breaks(text.trim_prefix("\u{feff}"))
   for line in plain.lines() {
