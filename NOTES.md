@@ -13,6 +13,8 @@ SPEC.md is a short brief. These are the choices that matter most, for the owner 
   is ready. No picture is dropped, so all that follows is shown later.
 - **Is the pool one block of memory?** It's counted in bytes, as if it were paged. The plan gives no addresses.
 - **Do a clip's frames differ in size?** No. For a codec whose frames vary, give the largest.
+- **How long may a film be?** 25 million frames, or 115 hours at 60 a second, so that a mistyped range is
+  refused before it uses up the machine's memory. A lower limit would catch more slips.
 
 ## Rules that must always hold
 1. The plan never holds more bytes than my pool has.
@@ -36,5 +38,5 @@ SPEC.md is a short brief. These are the choices that matter most, for the owner 
   that would be enough. If nothing makes the film smooth, it gives the copies that help most.
   A listed drive wins a tie with a new one.
 - Suggested lines go below any `copy` lines that are already there, and the report then says so.
-- A timeline is refused if its numbers are too large to add up: over two billion frames, over a
-  million terabytes, or a worst case of over 30 years. Below that, only memory limits its length.
+- A timeline is refused if its shots have over 25 million frames in all, or if its numbers are too
+  large to add up: a frame number over two billion, a million terabytes, or a worst case of 30 years.

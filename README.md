@@ -59,8 +59,9 @@ really have: the verdict is only as good as they are. NOTES.md says how reads ar
 This is a search by rules of thumb. "Not smooth" means that it found no smooth plan, and not that
 there is none, and fewer copies than it suggests may do.
 
-A three-hour film at 24 pictures a second is planned in under 0.1s and 35MB, or in a few seconds and
-130MB if copies have to be found. A 100-hour film at 60 takes 5s and 2.4GB.
+A three-hour film at 24 pictures a second is planned in about 0.3s and 55MB, or in up to 10s and 130MB
+if copies have to be found. The longest that's accepted, of 25 million frames, takes 7s and 2.7GB as
+one smooth shot, and 80s and 5.2GB as half a million shots that need copies.
 
 ## What's proved
 **The plan is checked on every run,** before anything is printed, and a plan that broke a rule would
@@ -89,6 +90,8 @@ if the report says "makes it smooth", the timeline with those lines at its end i
 a checked plan with every picture on time. Its shots, clips, rate, pool and listed drives are
 unchanged. If the report says that some stalls are left, that plan loses that much time, and it's
 less than before. Writing that time in seconds, and the size of the copies, are only tested.
+
+**No timeline is accepted with over 25 million frames** in its shots (src/timeline.stet).
 
 Every proof is about the film as src/timeline.stet reads it, and about runs that finish. None says
 that the program won't panic or run out of memory, or that it accepts a good timeline.

@@ -8,7 +8,7 @@ pub const second = 1_000_000_000
 // Frames and pictures are numbered in 32 bits, which keeps the planner's tables small.
 pub const max_frames = 2_000_000_000
 
-// The planner's tables take 100 to 300 bytes for each frame of each shot, so a mistyped range could
+// The planner's tables take 100 to 220 bytes for each frame of each shot, so a mistyped range could
 // use up the machine's memory. This is over 100 hours at 60 pictures a second.
 pub const max_shown_frames = 25_000_000
 

@@ -44,11 +44,15 @@ fn with_plain_line_breaks(take text: Text) -> Text {
 }
 
 pub fn parse(text: Str) -> Film {
-  claim if succeeds { result.shots.sum(shot => shot.length) <= film.max_shown_frames }
+  claim if succeeds {
+    result.shots.sum(shot => shot.length) <= film.max_shown_frames
+  }
 
   var parser = Parser {}
   plain = with_plain_line_breaks(text.trim_prefix("\u{feff}"))
   for line in plain.lines() {
+    invariant parser.shots.sum(shot => shot.length) == parser.frame_count <= film.max_shown_frames
+
     parser.line += 1
     parser.add(line.cut('#').0.words().list())
   }
@@ -113,8 +117,8 @@ fn Parser.add_shot(edit self, name: Str, frames: Str) {
   (first, last) = @frame_range(frames)
   length = last - first + 1
   @frame_count += length
-  if @frame_count > max_frames {
-    fail @invalid("the shots have more than {max_frames.with_commas()} frames in all")
+  if @frame_count > film.max_shown_frames {
+    fail @invalid("the shots have more than {film.max_shown_frames.with_commas()} frames in all")
   }
 
   @byte_count += i128(length) * @clips[clip].frame_bytes

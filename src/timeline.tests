@@ -87,7 +87,7 @@ test after_header {
   "shot market 9"               => `5: expected frames such as 100-147, but found "9"`
   "shot market 9-8"             => "5: the frames 9-8 run backward"
   "shot market 0-x"             => `5: expected a frame number from 0 to 2000000000, but found "x"`
-  "shot market 0-2000000000"    => "5: the shots have more than 2,000,000,000 frames in all"
+  "shot market 0-2000000000"    => "5: the shots have more than 25,000,000 frames in all"
   ""                            => "0: the timeline has no shots"
 }
 
@@ -113,8 +113,15 @@ test "a range whose last number was typed twice is refused before it's planned" 
   expect after_header("shot market 14700-1474714747").starts_with("5: the shots have more than ")
 }
 
+test "the limit on frames counts every shot, and can be reached" {
+  longest = "shot market 1-24999999\nshot market 1-1\n"
+  expect after_header(longest) == "accepted"
+  expect after_header("{longest}dissolve 1\nshot market 1-1")
+    == "8: the shots have more than 25,000,000 frames in all"
+}
+
 test "times that the planner couldn't add up are refused" {
-  extreme = "drive tape 1B/s seek 9000000000s\nclip huge 500MB on tape\nshot huge 1-2000000000"
+  extreme = "drive tape 1B/s seek 9000000000s\nclip huge 500MB on tape\nshot huge 1-20000000"
   expect after_header(extreme)
     == "0: at these sizes and speeds, the film could take over 30 years to play"
 }

@@ -34,6 +34,11 @@ if [ -w /dev/full ]; then
   expect_text err 'the output is incomplete'
 fi
 
+# The longest film that's accepted.
+printf 'rate 60\npool 1GB\ndrive d 90MB/s seek 14ms\nclip a 1MB on d\nshot a 1-25000000\n' > longest
+expect_exit 0 "$PROGRAM" longest
+expect_text out '25,000,000 pictures'
+
 expect_exit 2 "$PROGRAM" missing
 expect_text err 'no such file or folder'
 
