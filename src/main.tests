@@ -91,6 +91,27 @@ test "the suggested lines have to go below any copies that are already listed" w
   })
 }
 
+// The search tries only faster drives, so it misses that the dissolve could be split between these.
+test "the report doesn't say that a faster drive is needed when a listed one would do"
+    with scenarios {
+  input = """
+    rate 25
+    pool 20MB
+    drive left 90MB/s seek 14ms
+    drive right 90MB/s seek 14ms
+    clip market 3MB on left
+    clip feast 3MB on left
+    shot market 0-99
+    dissolve 50
+    shot feast 0-99
+    """
+  with_tool(() => {
+    expect run_command("", input: "{input}\ncopy feast 0-99 to right").exit_code == 0
+    printed = run_command("", input: input)
+    expect printed.exit_code == 1 and not printed.stdout.contains("takes a faster drive")
+  })
+}
+
 test "the report says how full the pool is before rapid cuts" with scenarios {
   input = easy + "\nshot market 200-201\nshot market 300-301\nshot market 400-409"
   table_text = """
