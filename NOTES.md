@@ -13,6 +13,8 @@ SPEC.md is a short brief. These are the choices that matter most, for the owner 
   is ready. No picture is dropped, so all that follows is shown later.
 - **Is the pool one block of memory?** It's counted in bytes, as if it were paged. The plan gives no addresses.
 - **Do a clip's frames differ in size?** No. For a codec whose frames vary, give the largest.
+- **Should it suggest copies to a drive that's no faster?** It doesn't, as the spec says "faster". But
+  moving one side of a dissolve to an idle drive can be enough, where the report offers a new SSD.
 - **How long may a film be?** 25 million frames, or 115 hours at 60 a second, so that a mistyped range is
   refused before it uses up the machine's memory. A lower limit would catch more slips.
 

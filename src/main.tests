@@ -66,7 +66,8 @@ test "a film that stalls exits with 1, and its report says where" with scenarios
     00:00:00:03  00:00:00:03     2  feast       1  30ms
 
     Copying 1 stretch (2MB) makes it smooth.
-    That takes a faster drive than those listed. Add these lines to the timeline:
+    That uses a new drive. Other copies to the listed ones may do, but none was found.
+    Add these lines to the timeline:
       drive ssd 500MB/s seek 100us
       copy feast 7-8 to ssd
 

@@ -101,7 +101,11 @@ pub fn suggestion(film: Film, found: Advice?) -> Text {
   }
 
   var text = "Copying {extent(film, advice)} {outcome}.\n"
-  if advice.new_drive is not none { text.add("That takes a faster drive than those listed. ") }
+
+  // The search can miss copies that would do, so this mustn't say that a new drive is needed.
+  if advice.new_drive is not none {
+    text.add("That uses a new drive. Other copies to the listed ones may do, but none was found.\n")
+  }
 
   // A later copy wins, so one that's already listed could undo a line that was pasted above it.
   place = if film.files.size > film.clips.size { "the end of the timeline" } else { "the timeline" }
