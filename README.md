@@ -28,7 +28,8 @@ prints
 With `--plan`, it prints the plan itself as CSV. Each row has a frame's drive, clip and number, and
 the nanoseconds at which its read starts, it's ready, it's first shown, and it's discarded. With no
 file, it reads standard input. It exits with 0 if the film is smooth, 1 if it stalls, 2 if the input
-can't be used (as when one picture is larger than the pool), and 3 if output was lost.
+can't be used (as when one picture is larger than the pool), and 3 if output was lost. If its reader
+closes the pipe early, as `head` does, it ends quietly with 141.
 
 ## The timeline
     rate 24000/1001                   # pictures a second, or 25, or 23.976
@@ -110,5 +111,5 @@ down to the size of the largest picture (src/samples.tests).
 - That it keeps repeats. That it groups reads, and that one drive fills the pool for rapid cuts while
   it plays the shot before them, are tested only on films that were made by hand.
 - That it finds copies that make a film smooth, if the pool holds two of the largest pictures.
-- The top of the report, the CSV, and exit codes 2 and 3. test/feature_film.py replays the CSV of a
-  three-hour film with code of its own.
+- The top of the report, the CSV, and exit codes 2, 3 and 141. test/feature_film.py replays the CSV
+  of a three-hour film with code of its own.

@@ -34,6 +34,11 @@ if [ -w /dev/full ]; then
   expect_text err 'the output is incomplete'
 fi
 
+# This plan is larger than a pipe holds, so the program is still writing when its reader stops.
+printf 'rate 25\npool 1GB\ndrive d 90MB/s seek 14ms\nclip a 1MB on d\nshot a 1-100000\n' > long
+{ "$PROGRAM" --plan long || echo $? > code; } | head -n 1 > /dev/null
+expect_text code 141
+
 # The longest film that's accepted.
 printf 'rate 60\npool 1GB\ndrive d 90MB/s seek 14ms\nclip a 1MB on d\nshot a 1-25000000\n' > longest
 expect_exit 0 "$PROGRAM" longest
