@@ -13,6 +13,14 @@ SPEC.md is a short brief. These are the choices that matter most, for the owner 
   is ready. No picture is dropped, so all that follows is shown later.
 - **Is the pool one block of memory?** It's counted in bytes, as if it were paged. The plan gives no addresses.
 - **Do a clip's frames differ in size?** No. For a codec whose frames vary, give the largest.
+- **How soon is "soon" for a repeat?** When all that comes between fits in the pool. So a 100MB loop is
+  read once with a 100MB pool, and on every lap with 99MB. It could keep part of the loop instead.
+- **Must "Not smooth" mean that no plan is smooth?** It doesn't. In rare cases a film that's smooth with
+  one pool stalls with a slightly larger one. A wider search would miss less, and take longer.
+- **Must the copies be as few as possible?** They aren't. Often one could be left out, and sometimes
+  most could. Trying that would mean planning the film again for each.
+- **Is a new drive worth any gain?** If nothing makes the film smooth, it's offered however little it
+  saves over the listed drives. A least gain could be required.
 - **Should it suggest copies to a drive that's no faster?** It doesn't, as the spec says "faster". But
   moving one side of a dissolve to an idle drive can be enough, where the report offers a new SSD.
 - **How long may a film be?** 25 million frames, or 115 hours at 60 a second, so that a mistyped range is
