@@ -107,7 +107,7 @@ down to the size of the largest picture (src/samples.tests).
 - That the pool is as full before rapid cuts as the drives can make it in the planned order, and that
   the report finds each run and its figure. With drives that have time to spare, it's full to within
   a frame, less the picture that has just ended. Slow drives that are idle beforehand fill it to
-  within a few frames, and their head start never adds to a stall.
+  within a few frames, and their head start never makes a picture later.
 - That it keeps repeats. That it groups reads, and that one drive fills the pool for rapid cuts while
   it plays the shot before them, are tested only on films that were made by hand.
 - That it finds copies that make a film smooth, if the pool holds two of the largest pictures.
