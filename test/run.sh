@@ -44,6 +44,12 @@ printf 'rate 60\npool 1GB\ndrive d 90MB/s seek 14ms\nclip a 1MB on d\nshot a 1-2
 expect_exit 0 "$PROGRAM" longest
 expect_text out '25,000,000 pictures'
 
+# Footage that's given in place of the timeline. The file is sparse, so it takes no space on disk.
+printf '\377' > movie
+dd if=/dev/null of=movie bs=1000000 seek=2000 2> /dev/null
+expect_exit 2 "$PROGRAM" movie
+expect_text err 'prefetch: the timeline is larger than 100MB'
+
 expect_exit 2 "$PROGRAM" missing
 expect_text err 'no such file or folder'
 
