@@ -103,6 +103,12 @@ fn main() -> u8 {
     or last run returned code and code == result
   claim never uses Stdout except [run, cli.read, cli.report]
 
+  // Whatever it's given, it reads the input once, and no further than 100MB.
+  claim before io.Reader.read_all(_, max_bytes) { max_bytes <= 100_000_000 }
+  claim io.Reader.read_all.calls.size <= 1
+  claim never uses files except [io.reader_or_stdin, io.Reader.read_all]
+  claim never uses Stdin except [io.reader_or_stdin, io.Reader.read_all]
+
   // The claims take for granted that the check of the suggested lines passes, so it has to be run.
   claim never uses advice.find except [pasting.checked_advice]
 
