@@ -1,7 +1,8 @@
 # Notes
 
 ## Open questions about the spec
-None.
+- **Should the suggested lines count toward the 100MB limit?** They do, as any input over it is refused.
+  So a timeline within a few lines of the limit needs something taken out before they're pasted.
 
 ## Rules that must always hold
 1. The plan never holds more bytes than my pool has.

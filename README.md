@@ -28,8 +28,8 @@ prints
 With `--plan`, it prints the plan itself as CSV. Each row has a frame's drive, clip and number, and
 the nanoseconds at which its read starts, it's ready, it's first shown, and it's discarded. With no
 file, it reads standard input. It exits with 0 if the film is smooth, 1 if it stalls, 2 if the input
-can't be used (as when one picture is larger than the pool), and 3 if output was lost. If its reader
-closes the pipe early, as `head` does, it ends quietly with 141.
+can't be used (as when it's over 100,000,000 bytes, or one picture is larger than the pool), and 3 if
+output was lost. If its reader closes the pipe early, as `head` does, it ends quietly with 141.
 
 ## The timeline
     rate 24000/1001                   # pictures a second, or 25, or 23.976
@@ -90,9 +90,13 @@ the timeline again with the suggested lines at its end (src/pasting.stet). From 
 if the report says "makes it smooth", the timeline with those lines at its end is accepted, and gets
 a checked plan with every picture on time. Its shots, clips, rate, pool and listed drives are
 unchanged. If the report says that some stalls are left, that plan loses that much time, and it's
-less than before. Writing that time in seconds, and the size of the copies, are only tested.
+less than before. Writing that time in seconds, and the size of the copies, are only tested. This
+leaves out the limit of 100MB, which the timeline must still meet once the lines are added.
 
 **No timeline is accepted with over 25 million frames** in its shots (src/timeline.stet).
+
+**The input is read once, with a limit of 100MB,** whether it's a file or standard input
+(src/main.stet). The message for more than that, and that exactly 100MB is accepted, are only tested.
 
 Every proof is about the film as src/timeline.stet reads it, and about runs that finish. None says
 that the program won't panic or run out of memory, or that it accepts a good timeline.

@@ -28,6 +28,9 @@ const stalled = 1
 const bad_input = 2
 const output_lost = 3
 
+// Anything larger is likely to be footage, which could use up the machine's memory.
+const max_input_bytes = 100_000_000
+
 fn report_error(exit_code: u8, message: Str) -> u8 {
   io.report(exit_code, "prefetch: {system.unquoted_line(message)}")
 }
@@ -113,7 +116,11 @@ fn main() -> u8 {
   claim never uses advice.find except [pasting.checked_advice]
 
   options = cli.read<Options>("prefetch") catch e { return cli.report(e) }
-  bytes = io.reader_or_stdin(options.timeline?.path()).read_all() catch e {
+  bytes = io.reader_or_stdin(options.timeline?.path()).read_all(max_input_bytes) catch e {
+    if e.reason is :too_large {
+      return report_error(bad_input, "the timeline is larger than 100MB")
+    }
+
     return report_error(bad_input, "{e}")
   }
 

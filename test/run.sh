@@ -18,6 +18,12 @@ expect_text() {
   grep -qF -- "$2" "$1" || { echo "expected '$2' in $1, but got: $(cat "$1")"; exit 1; }
 }
 
+expect_too_large() {
+  expect_exit 2 "$@"
+  echo 'prefetch: the timeline is larger than 100MB' | cmp - err
+  cmp /dev/null out
+}
+
 cp "$(dirname "$0")/../examples/wedding.timeline" film
 expect_exit 1 "$PROGRAM" film
 expect_text out 'Not smooth: 82 stalls'
@@ -47,8 +53,20 @@ expect_text out '25,000,000 pictures'
 # Footage that's given in place of the timeline. The file is sparse, so it takes no space on disk.
 printf '\377' > movie
 dd if=/dev/null of=movie bs=1000000 seek=2000 2> /dev/null
-expect_exit 2 "$PROGRAM" movie
-expect_text err 'prefetch: the timeline is larger than 100MB'
+expect_too_large "$PROGRAM" movie
+expect_too_large "$PROGRAM" < movie
+
+# Input that never ends.
+expect_too_large "$PROGRAM" /dev/zero
+expect_too_large sh -c 'yes | "$PROGRAM" --plan'
+
+# The largest input that's accepted, with the film at its very end, and then one byte more.
+{ head -c $((100000000 - $(wc -c < film))) /dev/zero | tr '\0' ' '; cat film; } > padded
+expect_exit 0 "$PROGRAM" padded
+expect_exit 0 sh -c 'cat padded | "$PROGRAM"'
+echo >> padded
+expect_too_large "$PROGRAM" padded
+expect_too_large sh -c 'cat padded | "$PROGRAM"'
 
 expect_exit 2 "$PROGRAM" missing
 expect_text err 'no such file or folder'
