@@ -15,6 +15,11 @@ pub data Advice {
 // The film as it is once the advice has been followed.
 pub fn Advice.applied_to(self, film: Film) -> Film { extended(film, @new_drive, @copies) }
 
+// The film as it is with all the advice but one of its copies.
+fn Advice.applied_without(self, film: Film, index: Size) -> Film {
+  extended(film, @new_drive, @copies[..index] + @copies[index + 1..])
+}
+
 // The film gets a safe plan that loses just this much time. If that's none, it never stalls.
 pub spec fn loses(film: Film, stall_time: Int) -> Bool {
   planner.make(film) returns plan
@@ -27,6 +32,20 @@ pub spec fn loses(film: Film, stall_time: Int) -> Bool {
 spec fn is_true(film: Film, plan: Plan, found: Advice?) -> Bool {
   advice = found else return true
   loses(advice.applied_to(film), advice.stall_time) and advice.stall_time < plan.stall_time
+}
+
+// The film gets a plan that loses more than this much time.
+spec fn loses_more(film: Film, stall_time: Int) -> Bool {
+  planner.make(film) returns plan and plan.stall_time > stall_time
+}
+
+// Leaving out any one copy loses more time, up to the limits that README.md gives.
+pub spec fn has_none_to_spare(film: Film, found: Advice?) -> Bool {
+  advice = found else return true
+  if advice.copies.size > 100 or film.shots.sum(shot => shot.length) > 500_000 { return true }
+  every index in 0..advice.copies.size {
+    loses_more(advice.applied_without(film, index), advice.stall_time)
+  }
 }
 
 // A long shot is copied in pieces of this length, so that a stall at its end doesn't copy it all.
@@ -45,6 +64,7 @@ type Seeks = per_piece | per_frame
 // Returns none if no copy was found that shortens the stalls.
 pub fn find(film: Film, plan: Plan) -> Advice? {
   claim is_true(film, plan, result)
+  claim has_none_to_spare(film, result)
 
   with_listed = search_drives(film, plan, none)
   if with_listed?.stall_time == 0 { return with_listed }

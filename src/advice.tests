@@ -68,6 +68,17 @@ test "pasting the suggested lines does just what the report says" (sketch: Sketc
   expect planner.make(pasted).stall_time == (found?.stall_time else plan.stall_time)
 }
 
+test "leaving out any one of the printed copy lines loses more time" (sketch: Sketch) {
+  film = sketch.film()
+  found = advised(film) else return
+  lines = report.lines_to_add(film, found).lines()
+  for line in lines {
+    if not line.starts_with("  copy ") { continue }
+    pasted = timeline.parse(sketch.text() + lines.filter(other => other != line).join("\n"))
+    expect planner.make(pasted).stall_time > found.stall_time
+  }
+}
+
 test "the most extreme numbers are refused or planned, and never overflow" {
   rate = each("1000000000", "24", "1/10000000")
   (pool, frame) = each(("2B", "1B"), ("100000TB", "50000TB"), ("1000000TB", "50000TB"))

@@ -50,6 +50,7 @@ spec fn is_truthful(text: Str, film: Film, plan: Plan, output: [u8]) -> Bool {
     and "Not smooth: ".bytes.is_prefix_of(verdict)
     and report.words_advice(film, found, suggestion)
     and pasting.keeps_promise(text, film, found)
+    and advice.has_none_to_spare(film, found)
 }
 
 fn full_report(text: Str, film: Film, plan: Plan) -> Text {

@@ -25,6 +25,7 @@ pub spec fn keeps_promise(text: Str, film: Film, found: Advice?) -> Bool {
 // `film` is what `text` describes.
 pub fn checked_advice(text: Str, film: Film, plan: Plan) -> Advice? {
   claim keeps_promise(text, film, result)
+  claim advice.has_none_to_spare(film, result)
   claim if result is some(promised) { promised.stall_time < plan.stall_time }
 
   found = try advice.find(film, plan)
