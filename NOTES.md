@@ -11,6 +11,7 @@
 4. No drive is asked to do more than its stated timings allow.
 5. If it says that my sequence is smooth, it plays without a stall.
 6. If it says that some copies make my sequence smooth, they do.
+7. Leaving out any one suggested copy loses me more time, within the limit that README.md gives.
 
 ## Other rules
 - A read takes the frame's size over the drive's speed, and one seek as well unless the drive's
@@ -38,6 +39,10 @@
   enough, it tries the one that's fastest with a seek for every frame, and then describes an SSD
   that would be enough. If nothing makes the film smooth, it gives the copies that help most.
   A listed drive wins a tie with a new one.
+- A suggested `copy` line is spare if the film loses no more time with just the others. Spare lines are
+  left out one at a time, the one with the most bytes first, or the later on a tie, and all are then
+  weighed again. The rest keep their ranges, drives and order, and the editor's own are never touched.
+  The "Copying" sentence is about the lines that stay, and a new drive goes if none of them uses it.
 - Copies go only to a faster drive, even where moving one side of a dissolve to an idle one would do.
 - A new drive is offered for any gain over the listed ones, however small.
 - Suggested lines go below any `copy` lines that are already there, and the report then says so.

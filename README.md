@@ -55,10 +55,12 @@ really have: the verdict is only as good as they are. NOTES.md says how reads ar
 3. It plays the film forward, starting each read as soon as it has room and a drive (src/playback.stet).
 4. If that stalls, it tries other strategies (src/planner.stet).
 5. It gives slow drives a head start, to fill the pool before rapid cuts (src/head_start.stet).
-6. If it still stalls, it tries copies (src/advice.stet).
+6. If it still stalls, it tries copies, and then leaves out any that are spare (src/advice.stet).
 
 This is a search by rules of thumb. "Not smooth" means that it found no smooth plan, and not that
-there is none, and fewer copies than it suggests may do.
+there is none. Every copy that it suggests is needed beside the others, though a different set may be
+smaller. **Spare copies may stay if it finds over 100 `copy` lines, or the shots have over 500,000
+frames.**
 
 A three-hour film at 24 pictures a second is planned in about 0.3s and 55MB, or in up to 10s and 130MB
 if copies have to be found. The longest that's accepted, of 25 million frames, takes 7s and 2.7GB as

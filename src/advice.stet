@@ -54,6 +54,10 @@ const piece_seconds = 10
 // The first rounds copy only what was late. Later ones copy all that's near a stall, ever farther.
 const narrow_rounds = 3
 
+// Each copy that's weighed means planning the film again, so beyond these, spare ones stay.
+const max_weighed_copies = 100
+const max_weighed_frames = 500_000
+
 // The pictures from `start` to just before `end` of a shot, and the copy that would speed them up.
 data Piece { shot: Size, start: Int, end: Int, faster: File, is_chosen: Bool = false }
 
@@ -65,6 +69,47 @@ type Seeks = per_piece | per_frame
 pub fn find(film: Film, plan: Plan) -> Advice? {
   claim is_true(film, plan, result)
   claim has_none_to_spare(film, result)
+
+  without_spares(film, try search_all(film, plan))
+}
+
+// Leaves out spare copies one at a time. That can make another needed, or spare, so all that are
+// left are weighed again.
+fn without_spares(film: Film, take advice: Advice) -> Advice {
+  proved require loses(advice.applied_to(film), advice.stall_time)
+  claim loses(result.applied_to(film), result.stall_time)
+  claim result.stall_time <= (old advice).stall_time
+  claim has_none_to_spare(film, result)
+
+  frames = film.shots.sum(shot => shot.length)
+  if advice.copies.size > max_weighed_copies or frames > max_weighed_frames { return advice }
+  while largest_spare(film, advice) is some(index) {
+    advice.copies.remove(index)
+    if advice.copies.all(file => file.drive < film.drives.size) { advice.new_drive = none }
+    stall_time = replan(advice.applied_to(film)).stall_time
+    if stall_time > advice.stall_time { panic("a drive with no copies doesn't change the plan") }
+    advice.stall_time = stall_time
+  }
+
+  advice
+}
+
+// The index of the spare copy with the most bytes, or of the later one on a tie.
+fn largest_spare(film: Film, advice: Advice) -> Int? {
+  var by_size = List.filled_by(advice.copies.size, index => index)
+  by_size.sort_by(index => (-film.bytes_in(advice.copies[index]), -index))
+  by_size.first_where(index => {
+    replan(advice.applied_without(film, index)).stall_time <= advice.stall_time
+  })
+}
+
+// Plans a film that differs only in its drives and copies from one that already has a plan.
+fn replan(film: Film) -> Plan {
+  planner.make(film) catch _ { panic("copies don't change what the pool must hold") }
+}
+
+fn search_all(film: Film, plan: Plan) -> Advice? {
+  claim is_true(film, plan, result)
 
   with_listed = search_drives(film, plan, none)
   if with_listed?.stall_time == 0 { return with_listed }
@@ -106,10 +151,7 @@ fn search(film: Film, plan: Plan, new_drive: Drive?, take pieces: List<Piece>) -
 
     if choose(edit pieces, late, margin) {
       copies = merge(pieces.filter(piece => piece.is_chosen).map(piece => piece.faster))
-      trial = planner.make(extended(film, new_drive, copies)) catch _ {
-        panic("copies don't change what the pool must hold")
-      }
-
+      trial = replan(extended(film, new_drive, copies))
       late = blame(film, trial)
       if trial.stall_time < (best?.stall_time else plan.stall_time) {
         best = Advice { new_drive, copies, stall_time: trial.stall_time }

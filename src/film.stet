@@ -53,6 +53,10 @@ pub fn Film.length(self) -> Int { @shots.last()?.end() else 0 }
 
 pub fn Film.frame_bytes(self, file: Size) -> ByteCount { @clips[@files[file].clip].frame_bytes }
 
+pub fn Film.bytes_in(self, file: File) -> i128 {
+  i128(file.last - file.first + 1) * @clips[file.clip].frame_bytes
+}
+
 // The whole number of pictures that timecode counts to a second, such as 24 at 23.976.
 pub fn Rate.nominal(self) -> Int { @pictures.ceil_div(@seconds) }
 

@@ -114,9 +114,7 @@ pub fn suggestion(film: Film, found: Advice?) -> Text {
 
 // How much there is to copy.
 fn extent(film: Film, advice: Advice) -> Text {
-  bytes =
-    advice.copies.sum(file => i128(file.last - file.first + 1) * film.clips[file.clip].frame_bytes)
-
+  bytes = advice.copies.sum(file => film.bytes_in(file))
   "{advice.copies.size.with_noun("stretch", "stretches")} ({size_text(bytes)})"
 }
 
