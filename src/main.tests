@@ -321,3 +321,35 @@ test "copies that are all needed all stay" with scenarios {
     """
   expect_report(input, 1, stdout)
 }
+
+const four_laps = """
+  rate 24
+  pool 100MB
+  drive usb 12MB/s seek 10ms
+  clip a 1MB on usb
+  shot a 0-99
+  shot a 0-99
+  shot a 0-99
+  shot a 0-99
+  """
+
+test "a loop that just fits in the pool is read once" with scenarios {
+  stdout = """
+    Film:   400 pictures in 4 shots, 00:00:16:16 long
+    Reads:  100 frames (100MB) with 1 seek
+    Pool:   100MB, filled for 8.344s before playback
+
+    Smooth: the film plays without a stall.
+
+    """
+  expect_report(four_laps, 0, stdout)
+}
+
+test "a loop that's a little larger than the pool is smooth too" with scenarios {
+  input = four_laps.replace("100MB", each("99MB", "90MB"))
+  with_tool(() => {
+    printed = run_command("", input: input)
+    expect printed.exit_code == 0
+    expect printed.stdout.ends_with("\nSmooth: the film plays without a stall.\n")
+  })
+}
