@@ -1,4 +1,4 @@
-import ./samples { Montage, Sketch, on_one_drive }
+import ./samples { ClipName, Montage, Sketch, Small, Tiny, on_one_drive }
 
 const ms = 1_000_000
 
@@ -54,6 +54,44 @@ test "kept frames give way when prefetching needs their room" {
   film = on_one_drive("9MB", "100MB/s seek 70ms", shots)
   expect attempt(film, footage.expand(film), :small_groups).plan.stall_time > 0
   expect make(film).stall_time == 0
+}
+
+// A passage of up to three shots that's a little larger than the pool. It's shown several times,
+// perhaps with a shot after each showing that's seen just once.
+data Refrain {
+  clips: [ClipName; 3],
+  cuts: [Small; 2],
+  extra_pool: Small,
+  excess: Small,
+  extra_laps: Tiny,
+  interludes: [Tiny; 6],
+}
+
+fn Refrain.film(self) -> Film {
+  pool = 100 + 5 * @extra_pool
+  lengths = [4 * @cuts[0], 4 * @cuts[1], pool + 1 + @excess - 4 * @cuts.sum()]
+  var shots = ""
+  for lap, interlude in @interludes[..3 + @extra_laps] {
+    for index, length in lengths {
+      shots.add(shot_line(@clips[index].name, 200 * index, length))
+    }
+
+    shots.add(shot_line("c", 1000 + 10 * lap, interlude))
+  }
+
+  on_one_drive("{pool}MB", "12.5MB/s seek 10ms", shots)
+}
+
+fn shot_line(clip: Str, first: Int, length: Int) -> Text {
+  if length == 0 { "" } else { "shot {clip} {first}-{first + length - 1}\n" }
+}
+
+// The drive reads half of what's shown. So it's enough to keep 60% of the passage, and the rest of
+// the pool is room enough to read ahead.
+test "a repeated passage that nearly fits is smooth on a drive of half its speed" (
+  refrain: Refrain,
+) {
+  expect make(refrain.film()).stall_time == 0
 }
 
 data PlainRead { position: Int, file: Int, number: Int, bytes: Int, drive: Int, ready: Int }
