@@ -5,7 +5,7 @@
   So a timeline within a few lines of the limit needs something taken out before they're pasted.
 
 ## Rules that must always hold
-1. The plan never holds more bytes than my pool has.
+1. The plan never holds more bytes than my pool has, whatever is kept.
 2. No frame is shown before it has been read, or discarded before its showing is over.
 3. Both pictures of a dissolve are in the pool together.
 4. No drive is asked to do more than its stated timings allow.
@@ -25,6 +25,9 @@
   picture is dropped, so all that follows is shown later.
 - The pool is counted in bytes, as if it were paged. The plan gives no addresses.
 - A clip's frames all have one size. For a codec whose frames vary, give the largest.
+- A frame is kept for a repeat if all that comes between fits in the pool. If the film would stall,
+  part of a passage that doesn't fit is kept too, by the rule in README.md, but only if that loses less
+  time. It never changes the plan of a film that's smooth without it, or that repeats no frame.
 - "Not smooth" may miss a smooth plan. In rare cases a film that's smooth with one pool stalls with a
   slightly larger one.
 - A run of rapid cuts is three or more shots in a row that each last under a second.

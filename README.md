@@ -55,7 +55,14 @@ really have: the verdict is only as good as they are. NOTES.md says how reads ar
 3. It plays the film forward, starting each read as soon as it has room and a drive (src/playback.stet).
 4. If that stalls, it tries other strategies (src/planner.stet).
 5. It gives slow drives a head start, to fill the pool before rapid cuts (src/head_start.stet).
-6. If it still stalls, it tries copies, and then leaves out any that are spare (src/advice.stet).
+6. If it still stalls, it keeps part of any repeated passage that didn't fit (src/keeping.stet).
+7. If it still stalls, it tries copies, and then leaves out any that are spare (src/advice.stet).
+
+Step 6 chooses the part by this rule. It takes the frames that a drive read again on its way to a stall,
+with no pause between that read and the late one, and keeps each from its previous showing. Whenever
+the kept frames and the picture on the screen take more than a share of the pool, it gives up the
+frame that's needed last. The share is the whole pool, then seven eighths, and so on down to one. It
+takes the first share that's smooth, or else the best, and only if the film then loses less time.
 
 This is a search by rules of thumb. "Not smooth" means that it found no smooth plan, and not that
 there is none. Every copy that it suggests is needed beside the others, though a different set may be

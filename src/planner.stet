@@ -3,6 +3,7 @@ import ./backward { Tuning }
 import ./film { Film }
 import ./footage { Footage }
 import ./head_start
+import ./keeping
 import ./loads { Loads }
 import ./plan { Plan }
 import ./playback
@@ -26,7 +27,7 @@ table Strategy  | keeps_repeats: Bool | tuning_in_eighths: Tuning? {
 }
 
 // A plan, with what it takes to play it again in another order.
-data Draft { loads: Loads, order: List<u32>, plan: Plan }
+data Draft { strategy: Strategy, loads: Loads, order: List<u32>, plan: Plan }
 
 pub fn make(film: Film) -> Plan {
   claim if succeeds { rules.is_safe(film, result) }
@@ -44,8 +45,8 @@ pub fn make(film: Film) -> Plan {
   best
 }
 
-// Takes the first smooth plan that a strategy gives, or else the one that loses the least time, and
-// gives its slow drives a head start if that helps.
+// Takes the first smooth plan that a strategy gives, or else the one that loses the least time. If
+// that stalls even with a head start, it keeps more repeats, provided that it then loses less.
 fn search(film: Film, expanded: Footage) -> Plan {
   var best = attempt(film, expanded, Strategy.all[0])
   for strategy in Strategy.all[1..] {
@@ -54,12 +55,43 @@ fn search(film: Film, expanded: Footage) -> Plan {
     if other.plan.stall_time < best.plan.stall_time { best = other }
   }
 
-  reordered = with_head_start(film, expanded, best) else return best.plan
-  if merit(film, reordered) > merit(film, best.plan) { reordered } else { best.plan }
+  plan = finish(film, expanded, best)
+  if plan.stall_time == 0 { return plan }
+  thrifty = keeping_more(film, expanded, best) else return plan
+  other = finish(film, expanded, thrifty)
+  if other.stall_time < plan.stall_time { other } else { plan }
+}
+
+// Gives the draft's slow drives a head start, if that helps.
+fn finish(film: Film, expanded: Footage, draft: Draft) -> Plan {
+  reordered = with_head_start(film, expanded, draft) else return draft.plan
+  if merit(film, reordered) > merit(film, draft.plan) { reordered } else { draft.plan }
+}
+
+// Kept frames save reads, but leave less room to read ahead, so it tries several shares of the pool
+// for them. Returns none if no share loses less time than the draft.
+fn keeping_more(film: Film, expanded: Footage, draft: Draft) -> Draft? {
+  if draft.loads.all.size == expanded.frames.size { return none }  // No frame is read twice.
+
+  rereads = keeping.costly_rereads(film, expanded, draft.loads, draft.order, draft.plan)
+  var best: Draft? = none
+  for eighths in reverse 1..=8 {
+    chosen = keeping.keep(expanded, draft.loads, rereads, film.pool * eighths / 8)
+    if chosen.all.size == draft.loads.all.size { break }
+    other = schedule(film, expanded, draft.strategy, chosen)
+    if other.plan.stall_time < (best?.plan.stall_time else draft.plan.stall_time) { best = other }
+    if best?.plan.stall_time == 0 { break }
+  }
+
+  best
 }
 
 fn attempt(film: Film, expanded: Footage, strategy: Strategy) -> Draft {
   chosen = loads.choose(expanded, if strategy.keeps_repeats { film.pool } else { 0 })
+  schedule(film, expanded, strategy, chosen)
+}
+
+fn schedule(film: Film, expanded: Footage, strategy: Strategy, take chosen: Loads) -> Draft {
   order = match strategy.tuning_in_eighths {
     some(eighths) => {
       patience = film.pool * eighths.patience / 8
@@ -70,7 +102,7 @@ fn attempt(film: Film, expanded: Footage, strategy: Strategy) -> Draft {
   }
 
   plan = playback.simulate(film, expanded, chosen, order)
-  Draft { loads: chosen, order, plan }
+  Draft { strategy, loads: chosen, order, plan }
 }
 
 fn with_head_start(film: Film, expanded: Footage, draft: Draft) -> Plan? {

@@ -147,6 +147,32 @@ test "every strategy gives a safe plan" (sketch: Sketch, strategy: Strategy) {
   expect rules.check(film, attempt(film, footage.expand(film), strategy).plan)
 }
 
+test "every share of kept frames gives a safe plan" (
+  sketch: Sketch,
+  strategy: Strategy,
+  twelfths: Small,
+) {
+  film = sketch.film()
+  expanded = footage.expand(film)
+  draft = attempt(film, expanded, strategy)
+  rereads = keeping.costly_rereads(film, expanded, draft.loads, draft.order, draft.plan)
+  chosen = keeping.keep(expanded, draft.loads, rereads, film.pool * twelfths / 12)
+  expect rules.check(film, schedule(film, expanded, strategy, chosen).plan)
+}
+
+test "keeping more changes a plan only if the film repeats a frame and loses less time" (
+  sketch: Sketch,
+) {
+  film = sketch.film()
+  expanded = footage.expand(film)
+  drafts = Strategy.all.map(strategy => attempt(film, expanded, strategy))
+  best = drafts.min_by(draft => draft.plan.stall_time) else panic("there's a strategy")
+  before = finish(film, expanded, best)
+  after = make(film)
+  has_repeats = expanded.frames.size < film.shots.sum(shot => shot.length)
+  expect after == before or (has_repeats and after.stall_time < before.stall_time)
+}
+
 test "a head start loses no time, and keeps each drive's order" (
   montage: Montage,
   strategy: Strategy,
