@@ -1,9 +1,11 @@
 // Suggests stretches to copy to a faster drive, and plans the film again to see that they help.
+import parallel
 import ./film { ByteCount, Drive, File, Film, second }
 import ./footage
 import ./plan { Plan }
 import ./planner
 import ./rules
+import ./shortfall
 import ./stalls { Stall }
 
 pub data Advice {
@@ -58,6 +60,9 @@ const narrow_rounds = 3
 const max_weighed_copies = 100
 const max_weighed_frames = 500_000
 
+// Each takes a core and its own memory, and those after a spare copy are wasted.
+const plans_at_once = 4
+
 // The pictures from `start` to just before `end` of a shot, and the copy that would speed them up.
 data Piece { shot: Size, start: Int, end: Int, faster: File, is_chosen: Bool = false }
 
@@ -96,11 +101,25 @@ fn without_spares(film: Film, take advice: Advice) -> Advice {
 
 // The index of the spare copy with the most bytes, or of the later one on a tie.
 fn largest_spare(film: Film, advice: Advice) -> Int? {
-  var by_size = List.filled_by(advice.copies.size, index => index)
-  by_size.sort_by(index => (-film.bytes_in(advice.copies[index]), -index))
-  by_size.first_where(index => {
-    replan(advice.applied_without(film, index)).stall_time <= advice.stall_time
+  claim if result is none {
+    every index in 0..advice.copies.size {
+      loses_more(advice.applied_without(film, index), advice.stall_time)
+    }
+  }
+
+  // Those that are plainly needed come last, so they're only planned for when no other is spare.
+  is_needed = parallel.filled_by(advice.copies.size, index => {
+    shortfall.least_stall_time(advice.applied_without(film, index)) > advice.stall_time
   })
+
+  var order = List.filled_by(advice.copies.size, index => index)
+  order.sort_by(index => (is_needed[index], -film.bytes_in(advice.copies[index]), -index))
+  for batch in order.chunks(plans_at_once) {
+    times = parallel.map(batch, index => replan(advice.applied_without(film, index)).stall_time)
+    if times.find_where(time => time <= advice.stall_time) is some(at) { return batch[at] }
+  }
+
+  none
 }
 
 // Plans a film that differs only in its drives and copies from one that already has a plan.

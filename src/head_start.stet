@@ -16,11 +16,12 @@ pub fn reorder(film: Film, plan: Plan) -> List<u32>? {
 
   // A read is wanted by the first run that has room for it, unless it's shown before that.
   room = Room(film, plan)
+  room_by_run = runs.map(time => room.by(time - 1))
   shown = plan.first_shown()
   var wanted = copy shown, total = 0, run = 0, is_any_late = false
   for index, read in plan.reads {
     total += film.frame_bytes(read.file)
-    while run < runs.size and total > room.by(runs[run] - 1) { run += 1 }
+    while run < runs.size and total > room_by_run[run] { run += 1 }
     if run < runs.size { wanted[index] = min(wanted[index], runs[run]) }
     is_any_late = is_any_late or read.ready > wanted[index]
   }
@@ -56,7 +57,7 @@ fn by_time(times: [Int]) -> List<u32> {
 fn nearest_safe_order(
   film: Film,
   plan: Plan,
-  room: Room,
+  take room: Room,
   wished: [u32],
   limits: [Int],
 ) -> List<u32> {
@@ -66,7 +67,7 @@ fn nearest_safe_order(
   var needed = by_time(limits)
   while order.size < plan.reads.size {
     var index = u32(0)
-    if needed.last() is some(next) and total <= room.by(limits[next]) {
+    if needed.last() is some(next) and total <= room.rewind_to(limits[next]) {
       index = next
       needed.pop()
     } else {
@@ -106,4 +107,10 @@ fn Room.new(film: Film, plan: Plan) -> Room {
 fn Room.by(self, time: Int) -> Int {
   count = @discards.partition_point(discard => discard.time <= time)
   @pool + (@discards[..count].last()?.bytes_so_far else 0)
+}
+
+// Returns `by(time)` with no search, and forgets what happens later. So the times must never rise.
+fn Room.rewind_to(edit self, time: Int) -> Int {
+  while @discards.last() is some(discard) and discard.time > time { @discards.pop() }
+  @pool + (@discards.last()?.bytes_so_far else 0)
 }

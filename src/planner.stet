@@ -74,10 +74,11 @@ fn keeping_more(film: Film, expanded: Footage, draft: Draft) -> Draft? {
   if draft.loads.all.size == expanded.frames.size { return none }  // No frame is read twice.
 
   rereads = keeping.costly_rereads(film, expanded, draft.loads, draft.order, draft.plan)
-  var best: Draft? = none
+  var best: Draft? = none, count = 0
   for eighths in reverse 1..=8 {
     chosen = keeping.keep(expanded, draft.loads, rereads, film.pool * eighths / 8)
     if chosen.all.size == draft.loads.all.size { break }
+    if replace(edit count, chosen.all.size) == chosen.all.size { continue }
     other = schedule(film, expanded, draft.strategy, chosen)
     if other.plan.stall_time < (best?.plan.stall_time else draft.plan.stall_time) { best = other }
     if best?.plan.stall_time == 0 { break }

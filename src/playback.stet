@@ -26,11 +26,13 @@ pub fn simulate(film: Film, footage: Footage, loads: Loads, order: [u32]) -> Pla
 
   heads = List.filled(film.drives.size, Head {})
   var player = Player { footage, loads, order, room: film.pool, heads }
+  player.reads.reserve(order.size)
   player.start_reads(0)
 
   // Playback begins when the pool has been filled.
   var now = player.heads.map(head => head.free_at).max() else panic("a film has a drive")
   var showings = List<Showing>(), stall_time = 0
+  showings.reserve(footage.pictures.size)
   for position, picture in footage.pictures {
     [outgoing, incoming] = loads.by_picture[position]
     reads = [read_of[outgoing], read_of[incoming]]
