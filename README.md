@@ -61,8 +61,8 @@ really have: the verdict is only as good as they are. NOTES.md says how reads ar
 Step 6 chooses the part by this rule. It takes the frames that a drive read again on its way to a stall,
 with no pause between that read and the late one, and keeps each from its previous showing. Whenever
 the kept frames and the picture on the screen take more than a share of the pool, it gives up the
-frame that's needed last. The share is the whole pool, then seven eighths, and so on down to one. It
-takes the first share that's smooth, or else the best, and only if the film then loses less time.
+frame that's needed last. The share starts at an eighth, and grows by eighths until the film is
+smooth or a larger share is worse. The result is used only if it loses less time than keeping no part.
 
 This is a search by rules of thumb. "Not smooth" means that it found no smooth plan, and not that
 there is none. Every copy that it suggests is needed beside the others, though a different set may be

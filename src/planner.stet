@@ -68,23 +68,24 @@ fn finish(film: Film, expanded: Footage, draft: Draft) -> Plan {
   if merit(film, reordered) > merit(film, draft.plan) { reordered } else { draft.plan }
 }
 
-// Kept frames save reads, but leave less room to read ahead, so it tries several shares of the pool
-// for them. Returns none if no share loses less time than the draft.
+// Kept frames save reads, but leave less room to read ahead. So their share of the pool grows until
+// the film is smooth, or gets worse. Returns none unless it then loses less time than the draft.
 fn keeping_more(film: Film, expanded: Footage, draft: Draft) -> Draft? {
   if draft.loads.all.size == expanded.frames.size { return none }  // No frame is read twice.
 
   rereads = keeping.costly_rereads(film, expanded, draft.loads, draft.order, draft.plan)
-  var best: Draft? = none, count = 0
-  for eighths in reverse 1..=8 {
+  var best: Draft? = none
+  for eighths in 1..=8 {
     chosen = keeping.keep(expanded, draft.loads, rereads, film.pool * eighths / 8)
-    if chosen.all.size == draft.loads.all.size { break }
-    if replace(edit count, chosen.all.size) == chosen.all.size { continue }
+    if chosen.all.size >= (best?.loads.all.size else draft.loads.all.size) { continue }
     other = schedule(film, expanded, draft.strategy, chosen)
-    if other.plan.stall_time < (best?.plan.stall_time else draft.plan.stall_time) { best = other }
+    if best is some(smaller) and other.plan.stall_time > smaller.plan.stall_time { break }
+    best = other
     if best?.plan.stall_time == 0 { break }
   }
 
-  best
+  found = try best
+  if found.plan.stall_time < draft.plan.stall_time { found } else { none }
 }
 
 fn attempt(film: Film, expanded: Footage, strategy: Strategy) -> Draft {
