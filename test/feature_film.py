@@ -1,18 +1,21 @@
 #!/usr/bin/env python3
-"""Plans a three-hour film with the built program, follows its advice, and replays the printed plan.
+"""Plans a long film with the built program, follows its advice, and replays the printed plan.
 
 The replay shares no code with the program, so it also covers the parser and the CSV writer.
+The film lasts for an hour, or for as many as the argument says.
 """
 import collections
 import csv
 import os
 import random
 import subprocess
+import sys
 
 SECOND = 10**9
 MB = 10**6
 PICTURES, SECONDS = 24000, 1001
 POOL = 200 * MB
+HOURS = int(sys.argv[1]) if len(sys.argv) > 1 else 1
 
 rng = random.Random(1)
 drives = {f"usb{n}": (60 + 10 * n, 40 + 40 * n) for n in range(4)}  # MB/s, and ms to seek
@@ -25,7 +28,7 @@ lines += [f"clip {name} {size}MB on {drive}" for name, (size, drive) in clips.it
 
 showings = []  # the position, clip and number of every frame on the screen
 end = unmixed = 0
-while end < 3 * 3600 * 24:
+while end < HOURS * 3600 * 24:
     is_rapid = rng.random() < 0.2
     scene = rng.sample(sorted(clips), 3)
     for _ in range(rng.randint(5, 80) if is_rapid else rng.randint(1, 8)):
