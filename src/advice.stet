@@ -19,7 +19,11 @@ pub fn Advice.applied_to(self, film: Film) -> Film { extended(film, @new_drive, 
 
 // The film as it is with all the advice but one of its copies.
 fn Advice.applied_without(self, film: Film, index: Size) -> Film {
-  extended(film, @new_drive, @copies[..index] + @copies[index + 1..])
+  extended(film, @new_drive, @copies_without(index))
+}
+
+fn Advice.copies_without(self, index: Size) -> List<File> {
+  @copies[..index] + @copies[index + 1..]
 }
 
 // The film gets a safe plan that loses just this much time. If that's none, it never stalls.
@@ -88,38 +92,66 @@ fn without_spares(film: Film, take advice: Advice) -> Advice {
 
   frames = film.shots.sum(shot => shot.length)
   if advice.copies.size > max_weighed_copies or frames > max_weighed_frames { return advice }
-  while largest_spare(film, advice) is some(index) {
-    advice.copies.remove(index)
-    if advice.copies.all(file => file.drive < film.drives.size) { advice.new_drive = none }
-    stall_time = replan(advice.applied_to(film)).stall_time
-    if stall_time > advice.stall_time { panic("a drive with no copies doesn't change the plan") }
-    advice.stall_time = stall_time
+  while largest_spare(film, advice) is some((index, stall_time)) {
+    advice = Advice { ..advice, copies: advice.copies_without(index), stall_time }
+    if advice.new_drive is not none and advice.copies.all(file => file.drive < film.drives.size) {
+      advice.new_drive = none
+      if replan(advice.applied_to(film)).stall_time != stall_time {
+        panic("a drive with no copies doesn't change the plan")
+      }
+    }
   }
 
   advice
 }
 
-// The index of the spare copy with the most bytes, or of the later one on a tie.
-fn largest_spare(film: Film, advice: Advice) -> Int? {
+// The index of the first spare copy that's due to go, and the time that the film loses without it.
+fn largest_spare(film: Film, advice: Advice) -> (Size, Int)? {
+  claim if result is some((index, stall_time)) {
+    index < advice.copies.size
+      and loses(advice.applied_without(film, index), stall_time)
+      and stall_time <= advice.stall_time
+  }
+
   claim if result is none {
     every index in 0..advice.copies.size {
       loses_more(advice.applied_without(film, index), advice.stall_time)
     }
   }
 
-  // Those that are plainly needed come last, so they're only planned for when no other is spare.
-  is_needed = parallel.filled_by(advice.copies.size, index => {
-    shortfall.least_stall_time(advice.applied_without(film, index)) > advice.stall_time
-  })
+  order = weighing_order(film, advice)
+  var weighed = 0
+  while weighed < order.size {
+    invariant 0 <= weighed <= order.size
+    invariant every index in order[..weighed] {
+      loses_more(advice.applied_without(film, index), advice.stall_time)
+    }
 
-  var order = List.filled_by(advice.copies.size, index => index)
-  order.sort_by(index => (is_needed[index], -film.bytes_in(advice.copies[index]), -index))
-  for batch in order.chunks(plans_at_once) {
+    batch = order[weighed..].first_items(plans_at_once)
     times = parallel.map(batch, index => replan(advice.applied_without(film, index)).stall_time)
-    if times.find_where(time => time <= advice.stall_time) is some(at) { return batch[at] }
+    if times.find_where(time => time <= advice.stall_time) is some(at) {
+      return (batch[at], times[at])
+    }
+
+    weighed += batch.size
   }
 
   none
+}
+
+// The copy with the most bytes comes first, or the later one on a tie. But those that are plainly
+// needed come last, so they're only weighed when no other is spare.
+fn weighing_order(film: Film, advice: Advice) -> List<Size> {
+  claim every index in 0..advice.copies.size { result.has(index) }
+  claim every index in result { index < advice.copies.size }
+
+  var order = List.filled_by(advice.copies.size, index => Size(index))
+  is_needed = parallel.map(order, index => {
+    shortfall.least_stall_time(advice.applied_without(film, index)) > advice.stall_time
+  })
+
+  order.sort_by(index => (is_needed[index], -film.bytes_in(advice.copies[index]), -index))
+  order
 }
 
 // Plans a film that differs only in its drives and copies from one that already has a plan.
