@@ -69,9 +69,11 @@ there is none. Every copy that it suggests is needed beside the others, though a
 smaller. **Spare copies may stay if it finds over 100 `copy` lines, or the shots have over 500,000
 frames.**
 
-A three-hour film at 24 pictures a second is planned in about 0.3s and 55MB, or in up to 10s and 130MB
-if copies have to be found. The longest that's accepted, of 25 million frames, takes 7s and 2.7GB as
-one smooth shot, and 80s and 5.2GB as half a million shots that need copies.
+A three-hour film at 24 pictures a second is planned in about 0.3s and 55MB, or under a second if it
+stalls. Weighing the copies takes longer, and uses four cores. For a two-hour film with fifty, it takes
+5 to 30s and up to 330MB, most where the film repeats many frames. Near the limit of 100, it can take
+minutes. The longest film that's accepted, of 25 million frames, takes 7s and 2.7GB as one smooth
+shot, and 100s and 6.8GB as a loop that's too large for the pool and needs a copy.
 
 ## What's proved
 **The plan is checked on every run,** before anything is printed, and a plan that broke a rule would
@@ -102,6 +104,10 @@ unchanged. If the report says that some stalls are left, that plan loses that mu
 less than before. Writing that time in seconds, and the size of the copies, are only tested. This
 leaves out the limit of 100MB, which the timeline must still meet once the lines are added.
 
+**No suggested copy is spare,** if there are at most 100, and at most 500,000 frames in the shots. It's
+proved that the film with all the advice but any one copy gets a plan that loses more time
+(src/advice.stet). Which copies go first, and that an unused new drive goes too, are only tested.
+
 **No timeline is accepted with over 25 million frames** in its shots (src/timeline.stet).
 
 **The input is read once, with a limit of 100MB,** whether it's a file or standard input
@@ -123,6 +129,8 @@ down to the size of the largest picture (src/samples.tests).
   within a few frames, and their head start never makes a picture later.
 - That it keeps repeats. That it groups reads, and that one drive fills the pool for rapid cuts while
   it plays the shot before them, are tested only on films that were made by hand.
+- That it keeps part of a passage that doesn't fit, so that one a little larger than the pool is smooth
+  on a drive of half its speed, and that doing so changes a plan only if it loses less time.
 - That it finds copies that make a film smooth, if the pool holds two of the largest pictures.
 - The top of the report, the CSV, and exit codes 2, 3 and 141. test/feature_film.py replays the CSV
-  of a three-hour film with code of its own.
+  of a one-hour film with code of its own, and slow/three_hours.sh that of a three-hour one.

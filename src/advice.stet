@@ -105,7 +105,7 @@ fn without_spares(film: Film, take advice: Advice) -> Advice {
   advice
 }
 
-// The index of the first spare copy that's due to go, and the time that the film loses without it.
+// The index of the spare copy that goes next, and the time that the film loses without it.
 fn largest_spare(film: Film, advice: Advice) -> (Size, Int)? {
   claim if result is some((index, stall_time)) {
     index < advice.copies.size
