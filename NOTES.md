@@ -1,8 +1,11 @@
 # Notes
 
 ## Open questions about the spec
-- **Should the suggested lines count toward the 100MB limit?** They do, as any input over it is refused.
-  So a timeline within a few lines of the limit needs something taken out before they're pasted.
+- **Is a timecode of 24 hours or more impossible?** It's accepted, as the report writes such timecodes
+  itself. Timecode doesn't wrap at midnight, so a line whose out is before its in is refused.
+- **Should a numbered line be skipped if its track is neither picture nor sound?** It's refused, since
+  a picture line with a word too few or too many would otherwise be planned as black. A sound track is
+  `NONE`, or begins with `A` and has no `V`.
 
 ## Rules that must always hold
 1. The plan never holds more bytes than my pool has, whatever is kept.
@@ -10,14 +13,17 @@
 3. Both pictures of a dissolve are in the pool together.
 4. No drive is asked to do more than its stated timings allow.
 5. If it says that my sequence is smooth, it plays without a stall.
-6. If it says that some copies make my sequence smooth, they do.
+6. If it says that some copies make my sequence smooth, they do, with the same EDL if I gave one.
 7. Leaving out any one suggested copy loses me more time, within the limit that README.md gives.
+8. At each record timecode, the plan shows exactly the frames that my EDL shows there.
+9. An EDL gets the same plan as its shots typed by hand.
 
 ## Other rules
 - A read takes the frame's size over the drive's speed, and one seek as well unless the drive's
   previous read was the frame just before it in the same file. A drive that pauses keeps its place.
   Each drive reads one frame at a time, and drives don't slow each other down.
-- Playback starts once the pool has been filled, and that wait isn't a stall.
+- Playback starts once the pool has been filled, and that wait isn't a stall. That holds for a film
+  that opens on black too.
 - Before rapid cuts, the pool is as full as the planner finds that the drives can make it, and an idle
   drive starts early to fill it. Smooth playback comes first, so a busy drive may leave it part full.
   The report gives the figure for each run, which is also low if little of the film is left.
@@ -30,12 +36,12 @@
   time. It never changes the plan of a film that's smooth without it, or that repeats no frame.
 - "Not smooth" may miss a smooth plan. In rare cases a film that's smooth with one pool stalls with a
   slightly larger one.
-- A run of rapid cuts is three or more shots in a row that each last under a second.
+- A run of rapid cuts is three or more shots in a row that each last under a second. Black counts.
 - Two dissolves can't overlap, so a picture has at most two frames.
 - Times are whole nanoseconds. A read's time is rounded up, and a picture's due time down. A fraction
   of a byte makes a frame larger, and a pool or a speed smaller.
 - A line, and any comment on it, ends at LF, CR LF, CR or any other of Unicode's line breaks.
-- Timecode starts at zero and is non-drop. Shots are numbered from 1.
+- Timecode is non-drop. Without an EDL, it starts at zero and shots are numbered from 1.
 - Each copy is a file of its own, so moving to it takes a seek. Where copies overlap, the later line wins.
 - Suggested copies are whole shots, or ten-second pieces of long ones, joined where they touch. They
   go to the listed drive that reads them fastest, which is assumed to have space. If that isn't
@@ -49,5 +55,15 @@
 - Copies go only to a faster drive, even where moving one side of a dissolve to an idle one would do.
 - A new drive is offered for any gain over the listed ones, however small.
 - Suggested lines go below any `copy` lines that are already there, and the report then says so.
-- A timeline is refused if its shots have over 25 million frames in all, or if its numbers are too
-  large to add up: a frame number over two billion, a million terabytes, or a worst case of 30 years.
+- Pasted lines count toward the timeline's 100MB, so one within a few lines of the limit needs something
+  taken out first. An EDL has 100MB of its own. Both must be UTF-8.
+- A film is refused if its shots, black included, have over 25 million frames in all, or if its numbers
+  are too large to add up: a frame number over two billion, a million terabytes, or a worst case of 30
+  years.
+- Black is never blamed for a stall. Black that dissolves to black is two shots, and `black 0` is refused.
+- An event is a run of lines with one number, and the comments below them. If it has several FROM or TO
+  names, a line takes the first below it, or else the last above. A `#` in a reel is `_` too.
+- An `M2` line is refused if its event has any picture line, whatever its reel and speed.
+- A line of no length that nothing dissolves from shows no picture. So it doesn't start or end the film,
+  and its clip needn't be listed.
+- With an EDL, a timeline is refused for any `shot`, `black` or `dissolve` line.
