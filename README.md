@@ -43,6 +43,7 @@ output was lost. If its reader closes the pipe early, as `head` does, it ends qu
     shot feast 0-99                   # a cut
     dissolve 12                       # overlaps the last 12 frames above with the first 12 below
     shot market 500-699
+    black 50                          # reads nothing, and a dissolve to or from it is a fade
 
     copy feast 88-99 to laptop        # read these frames from a copy
 

@@ -242,9 +242,10 @@ fn pieces_to_speed_up(film: Film, plan: Plan, seeks: Seeks) -> List<Piece> {
   var pieces = List<Piece>()
   piece_length = piece_seconds * film.rate.nominal()
   for index, shot in film.shots {
+    clip = shot.clip else continue
     for start in shot.start..shot.end() by piece_length {
       end = min(start + piece_length, shot.end())
-      bytes = film.clips[shot.clip].frame_bytes
+      bytes = film.clips[clip].frame_bytes
       frames_per_seek = if seeks is :per_piece { end - start } else { 1 }
       times = film.drives.map(drive => drive.seek + drive.transfer_time(bytes) * frames_per_seek)
       fastest = times.find_min_by(time => time) else panic("a film has a drive")
@@ -252,13 +253,14 @@ fn pieces_to_speed_up(film: Film, plan: Plan, seeks: Seeks) -> List<Piece> {
       var is_slower = false
       for position in start..end {
         is_incoming = index > 0 and position < film.shots[index - 1].end()
-        read = plan.reads[plan.showings[position].reads[Int(is_incoming)]]
+        reads = plan.showings[position].reads else panic("a shot's frames are read")
+        read = plan.reads[reads[Int(is_incoming)]]
         is_slower = is_slower or times[film.files[read.file].drive] > times[fastest]
       }
 
       if not is_slower { continue }
       first = shot.first + start - shot.start
-      faster = File { clip: shot.clip, drive: fastest, first, last: first + end - start - 1 }
+      faster = File { clip, drive: fastest, first, last: first + end - start - 1 }
       pieces.push(Piece { shot: index, start, end, faster })
     }
   }

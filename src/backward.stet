@@ -108,7 +108,7 @@ fn Rewinder.cost(self, load: u32) -> Cost { @footage.cost(@loads.all[load].frame
 // Rewinds past a picture, and offers its frames to their drives.
 fn Rewinder.pass(edit self, position: Int) {
   @passed = position
-  suppliers = @loads.by_picture[position]
+  suppliers = @loads.by_picture[position] else return
   for load in suppliers[..@footage.pictures[position].frame_count()] {
     drive = @cost(load).drive
     if @drives[drive].phase is :waiting { @start_if_passed(drive) }

@@ -1,7 +1,8 @@
 // The edited film and the equipment that plays it.
 //
 // A frame is one image of a clip, on a drive. A picture is what the screen shows at one position of
-// the timeline: one frame, or two during a dissolve. All times are whole nanoseconds.
+// the timeline: one frame, two during a dissolve, or none in black. All times are whole
+// nanoseconds.
 
 pub const second = 1_000_000_000
 
@@ -33,8 +34,8 @@ pub data Clip { name: Text, frame_bytes: ByteCount }
 pub data File { clip: Size, drive: Size, first: FrameNumber, last: FrameNumber }
 
 // Shows `length` frames of a clip, from frame `first`, beginning at the picture `start`. Two shots
-// overlap where one dissolves into the other.
-pub data Shot { clip: Size, first: FrameNumber, length: FrameNumber, start: FrameNumber }
+// overlap where one dissolves into the other. Black is a shot with no clip.
+pub data Shot { clip: Size?, first: FrameNumber, length: FrameNumber, start: FrameNumber }
 
 pub data Film {
   rate: Rate,
@@ -47,6 +48,11 @@ pub data Film {
 
 // The position just after the shot's last picture.
 pub fn Shot.end(self) -> Int { @start + @length }
+
+// Whether `next` begins as this shot ends, with the frames that come next or with more black.
+pub fn Shot.runs_into(self, next: Shot) -> Bool {
+  next.start == @end() and next.clip == @clip and (@clip is none or next.first == @first + @length)
+}
 
 // The number of pictures in the film.
 pub fn Film.length(self) -> Int { @shots.last()?.end() else 0 }

@@ -9,8 +9,9 @@ pub type FrameId = u32
 // `file` is an index into the film's files.
 pub data Frame { file: u32, number: u32 }
 
-// The outgoing and incoming frames of a dissolve. Elsewhere, both are the same frame.
-pub data Picture { frames: [FrameId; 2], duration: Int }
+// The outgoing and incoming frames of a dissolve. In a fade or a plain shot, both are the same
+// frame, and black has none.
+pub data Picture { frames: [FrameId; 2]?, duration: Int }
 
 // What it takes to read one frame from a file.
 pub data Cost { drive: Size, bytes: Int, seek: Int, transfer: Int }
@@ -40,7 +41,8 @@ pub fn Footage.cost(self, frame: FrameId) -> read Cost { @costs[@frames[frame].f
 pub fn Footage.largest_picture(self) -> (Int, Int) {
   var largest = (0, 0)
   for position, picture in @pictures {
-    bytes = picture.frames[..picture.frame_count()].sum(frame => @cost(frame).bytes)
+    frames = picture.frames else continue
+    bytes = frames[..picture.frame_count()].sum(frame => @cost(frame).bytes)
     if bytes > largest.1 { largest = (position, bytes) }
   }
 
@@ -48,7 +50,8 @@ pub fn Footage.largest_picture(self) -> (Int, Int) {
 }
 
 pub fn Picture.frame_count(self) -> Int {
-  if @frames[0] == @frames[1] { 1 } else { 2 }
+  [outgoing, incoming] = @frames else return 0
+  if outgoing == incoming { 1 } else { 2 }
 }
 
 // Whether a drive that has just read `earlier` can read `later` with no seek.
@@ -59,22 +62,21 @@ pub fn Frame.follows(self, earlier: Frame) -> Bool {
 // Returns the clip and frame number for each id, and the id of each shot's first frame.
 fn number_frames(film: Film) -> (List<(u32, u32)>, List<Int>) {
   var by_source = List.filled_by(film.shots.size, index => index)
-  by_source.sort_by(index => (film.shots[index].clip, film.shots[index].first))
+  by_source.sort_by(index => (film.shots[index].clip else -1, film.shots[index].first))
 
   var sources = List<(u32, u32)>(), first_ids = List.filled(film.shots.size, 0)
   for index in by_source {
     shot = film.shots[index]
+    clip = shot.clip else continue
 
     // Earlier shots may have numbered the start of this one, or all of it.
     var unnumbered: Int = shot.first
-    if sources.last() is some((clip, number)) and clip == shot.clip {
+    if sources.last() is some((last_clip, number)) and last_clip == clip {
       unnumbered = max(unnumbered, Int(number) + 1)
     }
 
     first_ids[index] = sources.size - (unnumbered - shot.first)
-    for number in unnumbered..shot.first + shot.length {
-      sources.push((u32(shot.clip), u32(number)))
-    }
+    for number in unnumbered..shot.first + shot.length { sources.push((u32(clip), u32(number))) }
   }
 
   (sources, first_ids)
@@ -95,14 +97,16 @@ fn compose(film: Film, first_ids: [Int]) -> List<Picture> {
   var pictures = List<Picture>(), due = 0
   for index, shot in film.shots {
     for position in shot.start..shot.end() {
-      frame = FrameId(first_ids[index] + position - shot.start)
-      if position < pictures.size {
-        pictures[position].frames[1] = frame
-      } else {
+      if position == pictures.size {
         next_due = film.rate.due(position + 1)
-        pictures.push(Picture { frames: [frame, frame], duration: next_due - due })
+        pictures.push(Picture { frames: none, duration: next_due - due })
         due = next_due
       }
+
+      if shot.clip is none { continue }
+      frame = FrameId(first_ids[index] + position - shot.start)
+      outgoing = if pictures[position].frames is some(frames) { frames[0] } else { frame }
+      pictures[position].frames = [outgoing, frame]
     }
   }
 

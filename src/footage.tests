@@ -22,8 +22,8 @@ test "each picture has the frames of the shots that cover it" (sketch: Sketch) {
   for position, picture in footage.pictures {
     wanted = samples.frames_at(film, position)
     expect wanted.size <= 2
-    expect sources[picture.frames[0]] == wanted.first()
-    expect sources[picture.frames[1]] == wanted.last()
+    expect picture.frames.map(frames => sources[frames[0]]) == wanted.first()
+    expect picture.frames.map(frames => sources[frames[1]]) == wanted.last()
   }
 }
 

@@ -16,7 +16,8 @@ pub fn costly_rereads(
   var is_costly = List.filled(loads.all.size, false)
   for position in 1..plan.showings.size {
     due = plan.showings[position - 1].time + footage.pictures[position - 1].duration
-    for read in plan.showings[position].reads {
+    reads = plan.showings[position].reads else continue
+    for read in reads {
       if plan.reads[read].ready > due { is_costly[order[read]] = true }
     }
   }
@@ -90,6 +91,9 @@ fn joined(footage: Footage, loads: Loads, is_saved: [Bool]) -> Loads {
     renumbered.push(latest[load.frame])
   }
 
-  by_picture = loads.by_picture.map(pair => [renumbered[pair[0]], renumbered[pair[1]]])
+  by_picture = loads.by_picture.map(suppliers => {
+    suppliers.map(pair => [renumbered[pair[0]], renumbered[pair[1]]])
+  })
+
   Loads { all, by_picture }
 }

@@ -35,8 +35,10 @@ test "kept frames never take more than their share, and supply every picture" (
   for position, picture in expanded.pictures {
     expect bytes_held(expanded, kept, position)
       <= max(share * 2_000_000, bytes_held(expanded, chosen, position))
-    for layer, frame in picture.frames {
-      load = kept.all[kept.by_picture[position][layer]]
+    frames = picture.frames else continue
+    suppliers = kept.by_picture[position] else panic("a picture has lost its loads")
+    for layer, frame in frames {
+      load = kept.all[suppliers[layer]]
       expect load.frame == frame and load.first <= position <= load.last
     }
   }

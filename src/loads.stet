@@ -5,8 +5,8 @@ import ./footage { Footage, FrameId }
 pub data Load { frame: FrameId, first: u32, last: u32 }
 
 pub data Loads {
-  all: List<Load>,             // in order of their first pictures
-  by_picture: List<[u32; 2]>,  // the loads that supply each picture's frames
+  all: List<Load>,              // in order of their first pictures
+  by_picture: List<[u32; 2]?>,  // the loads that supply each picture's frames, if it has any
 }
 
 // Keeps a frame for its next showing if all the frames from its last showing until then fit in
@@ -19,8 +19,13 @@ pub fn choose(footage: Footage, reach: Int) -> Loads {
   // The frames of the pictures from `oldest` on take up `recent_bytes`.
   var oldest = 0, recent_bytes = 0
   for position, picture in footage.pictures {
+    frames = picture.frames else {
+      loads.by_picture.push(none)
+      continue
+    }
+
     var suppliers = [u32(0); 2]
-    for layer, frame in picture.frames {
+    for layer, frame in frames {
       if latest[frame] is some(load) and loads.all[load].last >= oldest {
         loads.all[load].last = u32(position)
         suppliers[layer] = load
@@ -47,7 +52,7 @@ pub fn choose(footage: Footage, reach: Int) -> Loads {
 
 // Calls `visit` once for each load that's shown for the last time at this position.
 pub inline fn Loads.each_ending_at(self, position: Int, visit: fn(u32)) {
-  [outgoing, incoming] = @by_picture[position]
+  [outgoing, incoming] = @by_picture[position] else return
   if @all[outgoing].last == position { visit(outgoing) }
   if incoming != outgoing and @all[incoming].last == position { visit(incoming) }
 }

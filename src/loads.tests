@@ -25,7 +25,8 @@ test "the kept frames match a plain search of the timeline" (sketch: Sketch, meg
         is_kept = between.sum(((clip, _)) => film.clips[clip].frame_bytes) <= reach
       }
 
-      expect (chosen.all[chosen.by_picture[position][layer]].first < position) == is_kept
+      suppliers = chosen.by_picture[position] else panic("a picture has no loads")
+      expect (chosen.all[suppliers[layer]].first < position) == is_kept
     }
   }
 }

@@ -148,7 +148,7 @@ test "the CSV has the checked plan's reads, in order of their starts" (sketch: S
   var rows = List<(Int, Text)>()
   for index, read in made.reads {
     file = drawn.files[read.file]
-    shown = made.showings.first_where(showing => showing.reads.has(u32(index)))?.time else -1
+    shown = made.showings.first_where(showing => samples.reads_of(showing).has(index))?.time else -1
     frame = "{drawn.drives[file.drive].name},{drawn.clips[file.clip].name},{read.number}"
     rows.push((read.start, "{frame},{read.start},{read.ready},{shown},{read.discard}"))
   }
@@ -352,4 +352,30 @@ test "a loop that's a little larger than the pool is smooth too" with scenarios 
     expect printed.exit_code == 0
     expect printed.stdout.ends_with("\nSmooth: the film plays without a stall.\n")
   })
+}
+
+test "black and its fades are shots that read nothing" with scenarios {
+  input = """
+    rate 25
+    pool 30MB
+    drive usb 40MB/s seek 20ms
+    clip A001 2MB on usb
+    clip A002 2MB on usb
+    black 25
+    dissolve 25
+    shot A001 0-49
+    black 50
+    shot A002 0-49
+    dissolve 25
+    black 50
+    """
+  stdout = """
+    Film:   175 pictures in 5 shots, 00:00:07:00 long
+    Reads:  100 frames (200MB) with 2 seeks
+    Pool:   30MB, filled for 770ms before playback
+
+    Smooth: the film plays without a stall.
+
+    """
+  expect_report(input, 0, stdout)
 }

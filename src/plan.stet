@@ -5,8 +5,8 @@
 pub data Read { file: u32, number: u32, start: Int, ready: Int, discard: Int }
 
 // When a picture appears, and the indexes of the reads that supply its outgoing and incoming
-// frames.
-pub data Showing { time: Int, reads: [u32; 2] }
+// frames. Black has none.
+pub data Showing { time: Int, reads: [u32; 2]? }
 
 pub data Plan {
   reads: List<Read>,        // each drive takes its own in this order
@@ -19,7 +19,8 @@ pub data Plan {
 pub fn Plan.first_shown(self) -> List<Int> {
   var times = List.filled(@reads.size, 0)
   for showing in reverse @showings {
-    for index in showing.reads { times[index] = showing.time }
+    reads = showing.reads else continue
+    for index in reads { times[index] = showing.time }
   }
 
   times

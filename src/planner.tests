@@ -37,6 +37,18 @@ test "a film is refused only if a picture is larger than the pool" (sketch: Sket
   expect make(Film { ..film, pool: bytes - 1 }) fails PoolTooSmall { position, bytes }
 }
 
+test "the drives read ahead during black, which takes no room" {
+  shots = "shot a 0-9\nblack 25\nshot b 0-9"
+  made = make(on_one_drive("10MB", "10MB/s seek 0ms", shots))
+  expect made.reads.size == 20 and made.showings.size == 45 and made.stall_time == 0
+  expect make(on_one_drive("10MB", "10MB/s seek 0ms", shots.replace("25", "1"))).stall_time > 0
+}
+
+test "a frame is kept through any length of black" {
+  made = make(on_one_drive("1MB", "1MB/s seek 1s", "shot a 0-0\nblack 500\nshot a 0-0"))
+  expect made.reads.size == 1 and made.stall_time == 0
+}
+
 test "a loop that fits in the pool is read once" {
   made = make(on_one_drive("10MB", "1MB/s seek 1s", "shot a 0-9\n".repeat(20)))
   expect made.reads.size == 10 and made.seeks == 1 and made.stall_time == 0

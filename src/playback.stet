@@ -34,10 +34,15 @@ pub fn simulate(film: Film, footage: Footage, loads: Loads, order: [u32]) -> Pla
   var showings = List<Showing>(), stall_time = 0
   showings.reserve(footage.pictures.size)
   for position, picture in footage.pictures {
-    [outgoing, incoming] = loads.by_picture[position]
-    reads = [read_of[outgoing], read_of[incoming]]
-    time = max(now, max(player.reads[reads[0]].ready, player.reads[reads[1]].ready))
-    showings.push(Showing { time, reads })
+    var time = now
+    if loads.by_picture[position] is some([outgoing, incoming]) {
+      reads = [read_of[outgoing], read_of[incoming]]
+      time = max(now, max(player.reads[reads[0]].ready, player.reads[reads[1]].ready))
+      showings.push(Showing { time, reads })
+    } else {
+      showings.push(Showing { time, reads: none })
+    }
+
     stall_time += time - now
     now = time + picture.duration
 

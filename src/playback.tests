@@ -12,8 +12,8 @@ test "no read or picture waits longer than it has to, and no frame lingers" (ske
   // Playback waits for every read that the empty pool has room for.
   var due = stays.filter(stay => stay.has_room_at == 0).map(stay => stay.ready).max() else 0
   for position, showing in made.showings {
-    expect showing.time
-      == max(due, max(stays[showing.reads[0]].ready, stays[showing.reads[1]].ready))
+    for read in samples.reads_of(showing) { due = max(due, stays[read].ready) }
+    expect showing.time == due
     due = showing.time + film.rate.due(position + 1) - film.rate.due(position)
   }
 }
@@ -25,7 +25,7 @@ test "each showing names the reads of its outgoing and incoming frames" (sketch:
   sources = made.reads.map(read => (Int(film.files[read.file].clip), Int(read.number)))
   for position, showing in made.showings {
     wanted = samples.frames_at(film, position)
-    expect sources[showing.reads[0]] == wanted.first()
-    expect sources[showing.reads[1]] == wanted.last()
+    expect showing.reads.map(reads => sources[reads[0]]) == wanted.first()
+    expect showing.reads.map(reads => sources[reads[1]]) == wanted.last()
   }
 }

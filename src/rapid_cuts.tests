@@ -11,6 +11,11 @@ test "a run is three or more shots in a row that each last under a second" {
   expect find(film, planner.make(film)).map(run => (run.start, run.shots)) == [(73, 3), (170, 4)]
 }
 
+test "brief black is one of the rapid cuts" {
+  film = on_one_drive("10MB", "50MB/s seek 10ms", "black 2\nshot a 0-1\nblack 2\nblack 2")
+  expect find(film, planner.make(film)) == [Run { start: 0, shots: 3, buffered: 2_000_000 }]
+}
+
 test "the pool is full before rapid cuts that the drive couldn't keep up with" {
   var shots = "shot a 0-199\n"
   for cut in 0..12 { shots.add("shot b {cut * 10}-{cut * 10 + 1}\n") }

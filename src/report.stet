@@ -58,11 +58,12 @@ pub fn verdict(film: Film, plan: Plan, found: [Stall]) -> Text {
   // A drive that can't keep up is late with frame after frame, so each shot gets just one row.
   var rows: List<List<Text>> = [["from", "to", "shot", "clip", "stalls", "lost"]]
   for shot, group in found.group_by(stall => stall.shot(film, plan)) {
+    clip = film.shots[shot].clip else panic("black is never late")
     rows.push([
       timecode(film.rate, group[0].position),
       timecode(film.rate, group[group.size - 1].position),
       "{shot + 1}",
-      film.clips[film.shots[shot].clip].name,
+      film.clips[clip].name,
       group.size.with_commas(),
       time_text(group.sum(stall => stall.delay)),
     ])

@@ -14,7 +14,8 @@ test "the table of stalls has a row for each late shot, with its own stalls" (sk
     from = timecode(film.rate, own[0].position)
     to = timecode(film.rate, own[own.size - 1].position)
     lost = time_text(own.sum(stall => stall.delay))
-    wanted.push("{from} {to} {index + 1} {film.clips[shot.clip].name} {own.size} {lost}")
+    clip = shot.clip else panic("black was blamed")
+    wanted.push("{from} {to} {index + 1} {film.clips[clip].name} {own.size} {lost}")
   }
 
   lines = verdict(film, plan, found).lines().map(line => line.words().list().join(" "))

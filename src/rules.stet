@@ -107,7 +107,7 @@ spec fn is_supplied(film: Film, plan: Plan, shot: Shot, position: Int) -> Bool {
 spec fn supplies_every_shot(film: Film, plan: Plan) -> Bool {
   every shot in film.shots {
     every position in shot.start..shot.start + shot.length {
-      is_supplied(film, plan, shot, position)
+      shot.clip is none or is_supplied(film, plan, shot, position)
     }
   }
 }
@@ -163,7 +163,8 @@ proof fn lateness_never_falls(film: Film, showings: [Showing], from: Int, to: In
 // What "smooth" means to the viewer: each frame is there for all of its own slot on the clock.
 pub proof fn smooth_means_no_waiting(film: Film, plan: Plan, shot: Shot, position: Int) {
   require is_safe(film, plan), keeps_time(film, plan.showings)
-  require film.shots.has(shot), shot.start <= position < shot.start + shot.length
+  require film.shots.has(shot), shot.clip is not none
+  require shot.start <= position < shot.start + shot.length
   claim any read in plan.reads {
     film.files[read.file].clip == shot.clip
       and read.number == shot.first + position - shot.start
@@ -355,6 +356,7 @@ fn check_shots(film: Film, plan: Plan) -> Bool {
   claim if result { supplies_every_shot(film, plan) }
 
   for shot in film.shots {
+    if shot.clip is none { continue }
     for position in shot.start..shot.end() {
       if not check_frame(film, plan, shot, position) { return false }
     }
@@ -368,7 +370,8 @@ fn check_frame(film: Film, plan: Plan, shot: Shot, position: Size) -> Bool {
 
   showing = plan.showings.get(position) else return false
   end = i128(showing.time) + film.rate.due(position + 1) - film.rate.due(position)
-  for index in showing.reads {
+  reads = showing.reads else return false
+  for index in reads {
     read = plan.reads.get(index) else return false
     file = film.files.get(read.file) else return false
     is_wanted = file.clip == shot.clip and read.number == shot.first + position - shot.start

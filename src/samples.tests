@@ -1,6 +1,6 @@
 // Films for the tests of other modules.
 import ./film { Clip, Drive, File, Film, Rate, Shot, max_frames }
-import ./plan { Plan }
+import ./plan { Plan, Showing }
 import ./timeline
 
 // Generated films are small and use few clips, so that their frames often repeat or adjoin.
@@ -46,8 +46,9 @@ pub data Sketch {
   extra_drives: Tiny,    // the timeline lists one of the devices, and this many more
   sources: [Source; 3],  // by clip
   copies: List<Duplicate>,
-  spare_pool: Small,  // with none, the largest picture only just fits
-} where edits.size <= 12 and copies.size <= 6
+  spare_pool: Small,    // with none, the largest picture only just fits
+  blacks: List<Small>,  // the shots to make black, if they can be
+} where edits.size <= 12 and copies.size <= 6 and blacks.size <= 6
 
 // The film that the sketch stands for, made without the parser.
 pub fn Sketch.film(self) -> Film {
@@ -72,10 +73,19 @@ pub fn Sketch.film(self) -> Film {
   }
 
   var end = 0, unmixed = 0
-  for step in [@opening] + @edits {
+  for index, step in [@opening] + @edits {
     length = step.extra_frames + 1
     overlap = min(step.dissolve, min(unmixed, length))
-    film.shots.push(Shot { clip: Int(step.clip), first: step.first, length, start: end - overlap })
+    var shot = Shot { clip: Int(step.clip), first: step.first, length, start: end - overlap }
+
+    // Each edit is a shot of its own, and a film isn't only black.
+    would_join = overlap == 0 and film.shots.last() is some(before) and before.clip is none
+    is_last_chance = index == @edits.size and film.shots.all(other => other.clip is none)
+    if @blacks.has(index) and not would_join and not is_last_chance {
+      shot = Shot { ..shot, clip: none, first: 0 }
+    }
+
+    film.shots.push(shot)
     unmixed = length - overlap
     end += unmixed
   }
@@ -118,7 +128,11 @@ pub fn text_of(film: Film) -> Text {
   var end = 0
   for shot in film.shots {
     if shot.start < end { text.add("dissolve {end - shot.start}\n") }
-    text.add("shot {film.clips[shot.clip].name} {shot.first}-{shot.first + shot.length - 1}\n")
+    text.add(match shot.clip {
+      some(clip) => "shot {film.clips[clip].name} {shot.first}-{shot.first + shot.length - 1}\n"
+      none => "black {shot.length}\n"
+    })
+
     end = shot.start + shot.length
   }
 
@@ -135,7 +149,7 @@ pub fn on_one_drive(pool: Str, drive: Str, shots: Str) -> Film {
 pub fn frames_at(film: Film, position: Int) -> List<(Int, Int)> {
   film.shots
     .filter(shot => shot.start <= position < shot.start + shot.length)
-    .map(shot => (Int(shot.clip), shot.first + position - shot.start))
+    .filter_map(shot => (Int(try shot.clip), shot.first + position - shot.start))
 }
 
 // The bytes of the different frames on the screen at a position.
@@ -153,6 +167,12 @@ pub fn file_of(film: Film, clip: Int, number: Int) -> Int {
     else panic("a clip's own file has all of its frames")
 }
 
+// The indexes of the reads of its outgoing and incoming frames, or an empty list for black.
+pub fn reads_of(showing: Showing) -> List<Int> {
+  reads = showing.reads else return []
+  reads.map(read => Int(read))
+}
+
 pub data Stay { bytes: Int, has_room_at: Int, seeks: Bool, ready: Int, discard: Int }
 
 // The soonest that each of a plan's reads could be ready, in the planned order, by the rules in
@@ -163,7 +183,7 @@ pub fn earliest_stays(film: Film, plan: Plan) -> List<Stay> {
     file = film.files[read.file]
     drive = film.drives[file.drive]
     bytes = film.clips[file.clip].frame_bytes
-    last = plan.showings.find_last_where(showing => showing.reads.has(u32(index)))
+    last = plan.showings.find_last_where(showing => reads_of(showing).has(index))
       else panic("a frame is read and never shown")
     discard = plan.showings[last].time + film.rate.due(last + 1) - film.rate.due(last)
 

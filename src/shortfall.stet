@@ -12,9 +12,12 @@ pub fn least_stall_time(film: Film) -> i128 {
   expanded = footage.expand(film)
   var stretches = List.filled(film.drives.size, Stretch {})
   var worst_lags = List.filled(film.drives.size, 0)
-  var last_shown = List.filled(expanded.frames.size, -1), due = 0
+  var last_shown = List.filled(expanded.frames.size, -1), next_due = 0
   for position, picture in expanded.pictures {
-    for frame in picture.frames {
+    due = next_due
+    next_due += picture.duration
+    frames = picture.frames else continue
+    for frame in frames {
       cost = expanded.cost(frame)
       edit stretch = stretches[cost.drive]
       if stretch.done_at < due { stretch = Stretch { start: position, done_at: due } }
@@ -24,8 +27,6 @@ pub fn least_stall_time(film: Film) -> i128 {
 
       worst_lags[cost.drive] = max(worst_lags[cost.drive], stretch.done_at - due)
     }
-
-    due += picture.duration
   }
 
   var least = i128(0)

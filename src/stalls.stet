@@ -49,9 +49,11 @@ pub fn find(film: Film, plan: Plan) -> List<Stall> {
 }
 
 // The index of the shot whose frame the screen waited for. In a dissolve, it's the one that came
-// last.
+// last, and in a fade, the one that isn't black.
 pub fn Stall.shot(self, film: Film, plan: Plan) -> Size {
-  [outgoing, incoming] = plan.showings[@position].reads
-  is_incoming = plan.reads[incoming].ready > plan.reads[outgoing].ready
-  film.shots.partition_point(shot => shot.end() <= @position) + Int(is_incoming)
+  [outgoing, incoming] = plan.showings[@position].reads else panic("black is never late")
+  first = film.shots.partition_point(shot => shot.end() <= @position)
+  is_incoming =
+    film.shots[first].clip is none or plan.reads[incoming].ready > plan.reads[outgoing].ready
+  first + Int(is_incoming)
 }

@@ -14,6 +14,14 @@ test "a stall in a dissolve is blamed on the shot whose drive is late" {
   expect find(film, plan).all(stall => stall.shot(film, plan) == late)
 }
 
+test "a stall in a fade is blamed on the shot that isn't black" {
+  (shots, late) =
+    each(("black 3\ndissolve 3\nshot a 0-2", 1), ("shot a 0-2\ndissolve 3\nblack 3", 0))
+  film = samples.on_one_drive("1MB", "10MB/s seek 0ms", shots)
+  plan = planner.make(film)
+  expect find(film, plan).map(stall => Int(stall.shot(film, plan))) == [late, late]
+}
+
 test "each stall ends when its shot's frame is ready" (sketch: Sketch) {
   film = sketch.film()
   plan = planner.make(film)

@@ -18,6 +18,7 @@ type Parser {
   frame_count: Int = 0,        // in all the shots so far
   byte_count: i128 = 0,        // in those frames
   unmixed: Int = 0,            // the frames of the latest shot that come after its opening dissolve
+  shot_line: Int = 0,          // the last line of that shot
   dissolve: Dissolve? = none,  // one that's waiting for its second shot
 }
 
@@ -29,6 +30,7 @@ table usage_of(keyword: Str) -> Str? {
   "drive"    => "drive NAME 90MB/s seek 14ms"
   "clip"     => "clip NAME 6MB on DRIVE"
   "shot"     => "shot CLIP FIRST-LAST"
+  "black"    => "black FRAMES"
   "dissolve" => "dissolve FRAMES"
   "copy"     => "copy CLIP FIRST-LAST to DRIVE"
   else       => none
@@ -74,11 +76,12 @@ fn Parser.add(edit self, words: [Str]) {
     ["drive", name, speed, "seek", seek] => @add_drive(name, speed, seek)
     ["clip", name, size, "on", drive] => @add_clip(name, size, drive)
     ["shot", clip, frames] => @add_shot(clip, frames)
+    ["black", length] => @add_black(length)
     ["dissolve", length] => @add_dissolve(length)
     ["copy", clip, frames, "to", drive] => @add_copy(clip, frames, drive)
     [keyword, ..] => {
       usage = usage_of(keyword)
-        else fail @expected("rate, pool, drive, clip, shot, dissolve or copy", keyword)
+        else fail @expected("rate, pool, drive, clip, shot, black, dissolve or copy", keyword)
       fail @invalid("expected a line like \"{usage}\"")
     }
   }
@@ -115,30 +118,57 @@ fn Parser.add_clip(edit self, name: Str, size: Str, drive: Str) {
 fn Parser.add_shot(edit self, name: Str, frames: Str) {
   clip = @clip_named(name)
   (first, last) = @frame_range(frames)
-  length = last - first + 1
-  @frame_count += length
-  if @frame_count > film.max_shown_frames {
+  @require_whole_dissolve()
+  @add_frames(clip, first, last - first + 1)
+  @require_whole_dissolve()
+}
+
+fn Parser.add_black(edit self, text: Str) {
+  length = text.parse_digits(10) else fail @expected("a number of frames", text)
+  if length == 0 { fail @invalid("black must last for at least 1 frame") }
+  @add_frames(none, 0, length)
+}
+
+// Adds frames at the end of the film, or over its end if a dissolve is waiting.
+fn Parser.add_frames(edit self, clip: Size?, first: FrameNumber, length: Int) {
+  @count(clip, length)
+  overlap = @dissolve.take()?.length else 0
+  shot = Shot { clip, first, length, start: (@shots.last()?.end() else 0) - overlap }
+  if clip is none and edit @shots.last() is some(latest) and latest.runs_into(shot) {
+    latest.length += length
+    @unmixed += length
+  } else {
+    @shots.push(shot)
+    @unmixed = length - overlap
+  }
+
+  @shot_line = @line
+}
+
+// Counts these frames toward the limits.
+fn Parser.count(edit self, clip: Size?, length: Int) {
+  if length > film.max_shown_frames - @frame_count {
     fail @invalid("the shots have more than {film.max_shown_frames.with_commas()} frames in all")
   }
 
-  @byte_count += i128(length) * @clips[clip].frame_bytes
+  @frame_count += length
+  if clip is some(index) { @byte_count += i128(length) * @clips[index].frame_bytes }
   if @byte_count > film.max_bytes {
     fail @invalid("the shots have more than {units.size_text(film.max_bytes)} in all")
   }
+}
 
-  overlap = @dissolve.take()?.length else 0
-  if overlap > length {
-    fail @invalid("this shot is shorter than the dissolve that leads into it")
-  }
-
-  start = (@shots.last()?.end() else 0) - overlap
-  @shots.push(Shot { clip, first, length, start })
-  @unmixed = length - overlap
+// More black may follow black, so it can't be called too short until something else does.
+fn Parser.require_whole_dissolve(self) {
+  if @unmixed >= 0 { return }
+  message = "this shot is shorter than the dissolve that leads into it"
+  fail Invalid { line: @shot_line, message }
 }
 
 fn Parser.add_dissolve(edit self, text: Str) {
   if @shots.is_empty() or @dissolve is not none { fail @invalid("a dissolve must follow a shot") }
   length = text.parse_digits(10) else fail @expected("a number of frames", text)
+  @require_whole_dissolve()
 
   // Dissolves never overlap each other, so a picture has at most two frames.
   if length > @unmixed {
@@ -186,6 +216,7 @@ fn Parser.frame_number(self, text: Str) -> FrameNumber {
 fn incomplete(message: Str) -> Invalid { Invalid { line: none, message } }
 
 fn Parser.finish(take self) -> Film {
+  @require_whole_dissolve()
   if @dissolve is some(dissolve) {
     fail Invalid { line: dissolve.line, message: "a dissolve must lead into a shot" }
   }
@@ -193,6 +224,7 @@ fn Parser.finish(take self) -> Film {
   rate = @rate else fail incomplete("the timeline needs a line like \"rate 24\"")
   pool = @pool else fail incomplete("the timeline needs a line like \"pool 512MB\"")
   if @shots.is_empty() { fail incomplete("the timeline has no shots") }
+  if @shots.all(shot => shot.clip is none) { fail incomplete("the film is only black") }
   parsed = Film { rate, pool, drives: @drives, clips: @clips, files: @files, shots: @shots }
   if not parsed.fits_the_clock() {
     fail incomplete("at these sizes and speeds, the film could take over 30 years to play")

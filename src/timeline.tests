@@ -71,24 +71,29 @@ test "a fraction of a byte or a nanosecond is never rounded in the plan's favor"
 }
 
 test after_header {
-  "fade 3"                      => `5: expected rate, pool, drive, clip, shot, dissolve or copy, but found "fade"`
-  "shot market"                 => `5: expected a line like "shot CLIP FIRST-LAST"`
-  "rate 25"                     => "5: the rate is given twice"
-  "pool 2GB"                    => "5: the pool is given twice"
-  "drive usb 1GB/s seek 0ms"    => "5: there's already a drive named usb"
-  "drive ssd 0MB/s seek 0ms"    => `5: expected a speed such as 90MB/s, but found "0MB/s"`
-  "drive ssd 1GB/s seek 3"      => `5: expected a time such as 14ms, but found "3"`
-  "clip market 1MB on usb"      => "5: there's already a clip named market"
-  "clip a\u{1b}c 1MB on usb"    => "5: a name can't have a control character"
-  "drive a\u{7} 1GB/s seek 0ms" => "5: a name can't have a control character"
-  "clip feast 1MB on ssd"       => "5: no drive named ssd is listed above"
-  "copy market 0-9 to ssd"      => "5: no drive named ssd is listed above"
-  "shot feast 0-9"              => "5: no clip named feast is listed above"
-  "shot market 9"               => `5: expected frames such as 100-147, but found "9"`
-  "shot market 9-8"             => "5: the frames 9-8 run backward"
-  "shot market 0-x"             => `5: expected a frame number from 0 to 2000000000, but found "x"`
-  "shot market 0-2000000000"    => "5: the shots have more than 25,000,000 frames in all"
-  ""                            => "0: the timeline has no shots"
+  "fade 3"                       => `5: expected rate, pool, drive, clip, shot, black, dissolve or copy, but found "fade"`
+  "shot market"                  => `5: expected a line like "shot CLIP FIRST-LAST"`
+  "rate 25"                      => "5: the rate is given twice"
+  "pool 2GB"                     => "5: the pool is given twice"
+  "drive usb 1GB/s seek 0ms"     => "5: there's already a drive named usb"
+  "drive ssd 0MB/s seek 0ms"     => `5: expected a speed such as 90MB/s, but found "0MB/s"`
+  "drive ssd 1GB/s seek 3"       => `5: expected a time such as 14ms, but found "3"`
+  "clip market 1MB on usb"       => "5: there's already a clip named market"
+  "clip a\u{1b}c 1MB on usb"     => "5: a name can't have a control character"
+  "drive a\u{7} 1GB/s seek 0ms"  => "5: a name can't have a control character"
+  "clip feast 1MB on ssd"        => "5: no drive named ssd is listed above"
+  "copy market 0-9 to ssd"       => "5: no drive named ssd is listed above"
+  "shot feast 0-9"               => "5: no clip named feast is listed above"
+  "shot market 9"                => `5: expected frames such as 100-147, but found "9"`
+  "shot market 9-8"              => "5: the frames 9-8 run backward"
+  "shot market 0-x"              => `5: expected a frame number from 0 to 2000000000, but found "x"`
+  "shot market 0-2000000000"     => "5: the shots have more than 25,000,000 frames in all"
+  "black"                        => `5: expected a line like "black FRAMES"`
+  "black -1"                     => `5: expected a number of frames, but found "-1"`
+  "black 0"                      => "5: black must last for at least 1 frame"
+  "black 9223372036854775807"    => "5: the shots have more than 25,000,000 frames in all"
+  "black 5\ndissolve 2\nblack 5" => "0: the film is only black"
+  ""                             => "0: the timeline has no shots"
 }
 
 test "a dissolve needs two shots that are long enough" {
@@ -102,6 +107,30 @@ test "a dissolve needs two shots that are long enough" {
   expect after_header("{shot}dissolve 6\n{shot}dissolve 4\n{shot}") == "accepted"
   expect after_header("{shot}dissolve 6\n{shot}dissolve 5\n{shot}")
     == "8: the shot before this dissolve has only 4 frames left for it"
+}
+
+test "black that cuts to black is one shot, which a fade can span" {
+  fade_out = "shot market 0-9\ndissolve 4\nblack 3\nblack 3\n"
+  parsed = parse("{header}{fade_out}dissolve 0\nblack 2\ndissolve 4\nblack 5")
+  expect parsed.shots[1..] == [
+    Shot { clip: none, first: 0, length: 8, start: 6 },
+    Shot { clip: none, first: 0, length: 5, start: 10 },
+  ]
+
+  expect after_header("{fade_out}dissolve 3\nshot market 0-9")
+    == "9: the shot before this dissolve has only 2 frames left for it"
+}
+
+test "black that's shorter than its fade is refused, whatever follows it" {
+  ending = each("", "shot market 0-9", "dissolve 0\nshot market 0-9")
+  expect after_header("shot market 0-9\ndissolve 4\nblack 1\nblack 2\n{ending}")
+    == "8: this shot is shorter than the dissolve that leads into it"
+}
+
+test "black counts toward the limit on frames" {
+  expect after_header("black 24999999\nshot market 0-0") == "accepted"
+  expect after_header("shot market 0-0\nblack 24999999\nblack 1")
+    == "7: the shots have more than 25,000,000 frames in all"
 }
 
 test "the rate and the pool are required" {
