@@ -46,6 +46,7 @@ output was lost. If its reader closes the pipe early, as `head` does, it ends qu
     black 50                          # reads nothing, and a dissolve to or from it is a fade
 
     copy feast 88-99 to laptop        # read these frames from a copy
+    copy feast 00:00:00:00-00:00:01:23 to laptop    # or by timecodes, below the rate line
 
 A name is one word, and is declared before it's used. Give the slowest timings that your drives
 really have: the verdict is only as good as they are. NOTES.md says how reads are timed.

@@ -181,7 +181,7 @@ fn Parser.add_dissolve(edit self, text: Str) {
 }
 
 fn Parser.add_copy(edit self, clip: Str, frames: Str, drive: Str) {
-  (first, last) = @frame_range(frames)
+  (first, last) = if frames.has(':') { @timecode_range(frames) } else { @frame_range(frames) }
   @files.push(File { clip: @clip_named(clip), drive: @drive_named(drive), first, last })
 }
 
@@ -204,6 +204,16 @@ fn Parser.frame_range(self, text: Str) -> (FrameNumber, FrameNumber) {
   (from, some(to)) = text.cut('-') else fail @expected("frames such as 100-147", text)
   first = @frame_number(from)
   last = @frame_number(to)
+  if last < first { fail @invalid("the frames {text} run backward") }
+  (first, last)
+}
+
+fn Parser.timecode_range(self, text: Str) -> (FrameNumber, FrameNumber) {
+  rate = @rate else fail @invalid("timecodes need a rate line above them")
+  malformed = @expected("timecodes such as 09:00:20:00-09:00:25:00", text)
+  (from, some(to)) = text.cut('-') else fail malformed
+  first = units.parse_timecode(rate, from) else fail malformed
+  last = units.parse_timecode(rate, to) else fail malformed
   if last < first { fail @invalid("the frames {text} run backward") }
   (first, last)
 }

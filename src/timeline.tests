@@ -133,6 +133,20 @@ test "black counts toward the limit on frames" {
     == "7: the shots have more than 25,000,000 frames in all"
 }
 
+test "a copy may give timecodes, below the rate" {
+  shot = "\nshot market 0-9"
+  expect parse("{header}copy market 00:00:01:00-01:00:00:23 to usb{shot}")
+    == parse("{header}copy market 24-86423 to usb{shot}")
+  expect refusal(header.replace("rate 24", "") + "copy market 00:00:00:00-00:00:01:00 to usb")
+    == "5: timecodes need a rate line above them"
+  expect after_header("copy market 00:00:01:00-00:00:00:23 to usb")
+    == "5: the frames 00:00:01:00-00:00:00:23 run backward"
+
+  frames = each("00:00:00:00", "00:00:00:00-00:00:00:24", "0-00:00:01:00")
+  expect after_header("copy market {frames} to usb")
+    == "5: expected timecodes such as 09:00:20:00-09:00:25:00, but found \"{frames}\""
+}
+
 test "the rate and the pool are required" {
   expect refusal("") == `0: the timeline needs a line like "rate 24"`
   expect refusal("rate 24") == `0: the timeline needs a line like "pool 512MB"`

@@ -1,5 +1,5 @@
 // Reads and writes the quantities in a timeline and a report.
-import ./film { ByteCount, Rate, RateTerm, second }
+import ./film { ByteCount, FrameNumber, Rate, RateTerm, second }
 
 // Case matters, so that a speed in megabits, such as 480Mb/s, isn't taken for one in megabytes.
 table bytes_in(unit: Str) -> Int? {
@@ -78,4 +78,13 @@ pub fn timecode(rate: Rate, position: Int) -> Text {
   seconds = position / per_second
   parts = [seconds / 3600, seconds / 60 % 60, seconds % 60, position % per_second]
   parts.map(part => part.zero_pad(2)).join(":")
+}
+
+// Reads a non-drop timecode such as 01:00:02:12, as the number of pictures since 00:00:00:00.
+pub fn parse_timecode(rate: Rate, text: Str) -> FrameNumber? {
+  [hours, minutes, seconds, pictures] =
+    text.split(':').map(part => part.parse_digits(10)) else return none
+  (h, m, s, p) = (try hours, try minutes, try seconds, try pictures)
+  if m >= 60 or s >= 60 or p >= rate.nominal() { return none }
+  FrameNumber.of((i128(h) * 3600 + m * 60 + s) * rate.nominal() + p)
 }

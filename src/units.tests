@@ -57,3 +57,27 @@ test timecode {
   Rate { pictures: 25, seconds: 1 }, 93_079   => "01:02:03:04"
   Rate { pictures: 24000, seconds: 1001 }, 47 => "00:00:01:23"
 }
+
+fn at_25(text: Str) -> FrameNumber? { parse_timecode(Rate { pictures: 25, seconds: 1 }, text) }
+
+test at_25 {
+  "00:00:00:00"                  => 0
+  "01:02:03:04"                  => 93_079
+  "23:59:59:24"                  => 2_159_999
+  "24:00:00:00"                  => 2_160_000
+  "22222:13:20:00"               => 2_000_000_000
+  "22222:13:20:01"               => none
+  "9223372036854775807:00:00:00" => none
+  "00:00:00:25"                  => none
+  "00:00:60:00"                  => none
+  "00:60:00:00"                  => none
+  "00:00:00;00"                  => none
+  "00:00:00"                     => none
+  "00:00:00:00:00"               => none
+  "00::00:00"                    => none
+  "-1:00:00:00"                  => none
+}
+
+test "a timecode reads back as the frame that it was written for" (rate: Rate, frame: FrameNumber) {
+  expect parse_timecode(rate, timecode(rate, frame)) == frame
+}
