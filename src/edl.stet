@@ -1,0 +1,186 @@
+// Reads the picture lines of a CMX 3600 edit decision list. README.md describes the format.
+import ./film { FrameNumber, Rate }
+import ./units
+
+// `line` is none if the problem is with the EDL as a whole.
+pub data Invalid { line: Int?, message: Text }
+
+// Shows `length` frames of a clip from `source_in`, beginning at the timecode `record_in`.
+pub data Line {
+  number: Int,  // of the line in the file
+  event: Text,
+  clip: Text?,  // none for black
+  source_in: FrameNumber,
+  record_in: FrameNumber,
+  length: FrameNumber,
+  dissolve: Size?,  // the length of its dissolve or wipe, or none for a cut
+}
+
+pub fn Line.record_out(self) -> Int { @record_in + @length }
+
+type Reader { rate: Rate, line: Int = 0, pictures: List<Line> = [], event: Event = Event {} }
+
+// The comments that complete an event's lines come after them.
+data Event {
+  number: Text = "",
+  first_picture: Size = 0,
+  from_names: List<Name> = [],
+  to_names: List<Name> = [],
+  speed_change: Int? = none,  // the line of its first M2
+}
+
+data Name { line: Int, clip: Text }
+
+const drop_frame = "drop-frame timecode isn't supported"
+
+// The lines of `text` end with LF.
+pub fn read(rate: Rate, text: Str) -> List<Line> {
+  var reader = Reader { rate }
+  for line in text.split('\n') {
+    reader.line += 1
+    reader.add(line.trim())
+  }
+
+  reader.finish_event()
+  take reader.pictures
+}
+
+fn Reader.invalid(self, message: Str) -> Invalid { Invalid { line: @line, message } }
+
+fn Reader.add(edit self, line: Str) {
+  first_word = line.words().first() else return
+  if first_word[0].is_digit() {
+    @add_numbered(line.words().list())
+  } else if first_word == "M2" {
+    @event.speed_change = @event.speed_change else @line
+  } else if line.strip_prefix("FCM:") is some(mode) {
+    if mode.trim().starts_with("DROP") { fail @invalid(drop_frame) }
+  } else if line.strip_prefix("*") is some(comment) {
+    if comment.trim().strip_prefix("FROM CLIP NAME:") is some(name) {
+      @event.from_names.push(Name { line: @line, clip: as_word(name) })
+    } else if comment.trim().strip_prefix("TO CLIP NAME:") is some(name) {
+      @event.to_names.push(Name { line: @line, clip: as_word(name) })
+    }
+  }
+}
+
+// A name as a timeline can spell it: one word, with nothing that would begin a comment.
+fn as_word(name: Str) -> Text {
+  name.trim().replace(" ", "_").replace("\t", "_").replace("#", "_")
+}
+
+fn Reader.add_numbered(edit self, words: [Str]) {
+  if words[0] != @event.number {
+    @finish_event()
+    @event = Event { number: words[0], first_picture: @pictures.size }
+  }
+
+  track = words.get(2) else fail @malformed()
+  if track == "B" or track.has('V') { return @add_picture(words) }
+
+  // This may be a picture line whose columns have slipped, and skipping it would leave black.
+  if track != "NONE" and not track.starts_with("A") {
+    fail @invalid("expected a track such as V or A, but found \"{track}\"")
+  }
+}
+
+fn Reader.malformed(self) -> Invalid {
+  @invalid("expected an event number, a reel, a track, a transition and four timecodes")
+}
+
+fn Reader.add_picture(edit self, words: [Str]) {
+  if words.size < 8 or not is_number(words[0]) { fail @malformed() }
+  dissolve = @transition(words[3..words.size - 4])
+  times = words.last_items(4)
+  (source_in, source_length) = @span(times[0], times[1])
+  (record_in, length) = @span(times[2], times[3])
+  if source_length != length {
+    fail @invalid("the source has {source_length.with_noun("frame")}, but the record has {length}")
+  }
+
+  if @pictures.last() is some(previous) and record_in < previous.record_out() {
+    end = units.timecode(@rate, previous.record_out())
+    fail @invalid("this line starts before the previous picture line ends, at {end}")
+  }
+
+  if dissolve is some(overlap) {
+    if overlap > length { fail @invalid("the dissolve outlasts its line") }
+    follows_cut = @pictures[@event.first_picture..].last() is some(previous)
+      and previous.dissolve is none
+      and previous.record_out() == record_in
+    if not follows_cut {
+      fail @invalid("a dissolve must start where its event's C line ends")
+    }
+  }
+
+  clip: Text? = if words[1] == "BL" { none } else { as_word(words[1]) }
+  @pictures.push(Line {
+    number: @line,
+    event: words[0],
+    clip,
+    source_in,
+    record_in,
+    length,
+    dissolve,
+  })
+}
+
+fn is_number(text: Str) -> Bool {
+  not text.is_empty() and text.bytes.all(byte => byte.is_digit())
+}
+
+fn is_wipe(code: Str) -> Bool {
+  code.strip_prefix("W") is some(pattern) and is_number(pattern)
+}
+
+// Returns the length of a dissolve or a wipe, or none for a cut.
+fn Reader.transition(self, words: [Str]) -> Size? {
+  match words {
+    ["C"] => return none
+    [code, ..] if code.starts_with("K") => fail @invalid("a key isn't supported")
+    [code, digits] if code == "D" or is_wipe(code) => {
+      if digits.parse_digits(10) is some(number) and Size.of(number) is some(length) {
+        return length
+      }
+    }
+    else => {}
+  }
+
+  fail @invalid("expected a transition such as C, D 012 or W001 012, and then four timecodes")
+}
+
+// Returns the first frame and the length, from an in and an out.
+fn Reader.span(self, from: Str, to: Str) -> (FrameNumber, FrameNumber) {
+  (first, end) = (@timecode(from), @timecode(to))
+  if end < first { fail @invalid("the out {to} is before the in {from}") }
+  (first, end - first)
+}
+
+fn Reader.timecode(self, text: Str) -> FrameNumber {
+  if text.has(';') { fail @invalid(drop_frame) }
+  units.parse_timecode(@rate, text)
+    else fail @invalid("\"{text}\" isn't a timecode at {@rate.nominal()} pictures a second")
+}
+
+fn Reader.finish_event(edit self) {
+  for edit picture in @pictures[@event.first_picture..] {
+    if picture.clip == "AX" { picture.clip = @event.name_for(picture) }
+  }
+
+  if @event.speed_change is some(line) and @pictures.size > @event.first_picture {
+    fail Invalid { line, message: "an M2 speed change isn't supported" }
+  }
+}
+
+// The event's sound lines may have names of their own, so a line takes the first that's below it.
+fn Event.name_for(self, picture: Line) -> Text {
+  is_cut = picture.dissolve is none
+  names = if is_cut { @from_names[..] } else { @to_names[..] }
+  below = names.partition_point(name => name.line < picture.number)
+  if (names.get(below) else names.last()) is some(name) and not name.clip.is_empty() {
+    return name.clip
+  }
+
+  side = if is_cut { "FROM" } else { "TO" }
+  fail Invalid { line: picture.number, message: "reel AX needs a \"* {side} CLIP NAME:\" line" }
+}
