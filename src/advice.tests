@@ -147,7 +147,7 @@ test "the most extreme numbers are refused or planned, and never overflow" {
   seek = each("0s", "40000000s")
   equipment = "rate {rate}\npool {pool}\ndrive d {speed} seek {seek}\nclip a {frame} on d"
   shots = "shot a 1999999991-2000000000\ndissolve 5\nshot a 0-7\nshot a 20-20\nshot a 30-30"
-  film = timeline.parse("{equipment}\n{shots}") catch e {
+  film = timeline.parse("{equipment}\n{shots}") catch timeline.Invalid(e) {
     expect e.message.contains("30 years")
     return
   }

@@ -2,8 +2,7 @@
 import ./film { FrameNumber, Rate }
 import ./units
 
-// `line` is none if the problem is with the EDL as a whole.
-pub data Invalid { line: Int?, message: Text }
+pub data Invalid { line: Int, message: Text }
 
 // Shows `length` frames of a clip from `source_in`, beginning at the timecode `record_in`.
 pub data Line {

@@ -7,7 +7,7 @@ const next = "14:00:00:00 14:00:01:00 01:00:01:00 01:00:02:00"
 
 // The clip of each picture line, or why the EDL is refused.
 fn outcome(text: Str) -> Text {
-  lines = read(pal, text) catch e { return "{e.line else 0}: {e.message}" }
+  lines = read(pal, text) catch e { return "{e.line}: {e.message}" }
   lines.map(line => line.clip else "(black)").join(" ")
 }
 

@@ -37,6 +37,10 @@ pub data File { clip: Size, drive: Size, first: FrameNumber, last: FrameNumber }
 // overlap where one dissolves into the other. Black is a shot with no clip.
 pub data Shot { clip: Size?, first: FrameNumber, length: FrameNumber, start: FrameNumber }
 
+// What an EDL calls the film's positions and shots. `start` is the record timecode of the first
+// picture, and `events` has the number of the event where each shot begins.
+pub data Record { start: FrameNumber, events: List<Text> }
+
 pub data Film {
   rate: Rate,
   pool: ByteCount,
@@ -44,6 +48,7 @@ pub data Film {
   clips: List<Clip>,
   files: List<File>,
   shots: List<Shot>,
+  record: Record? = none,  // if the shots came from an EDL
 }
 
 // The position just after the shot's last picture.

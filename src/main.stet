@@ -5,6 +5,7 @@ import cli
 import io
 import system
 import ./advice
+import ./edl
 import ./film { Film }
 import ./pasting
 import ./plan { Plan }
@@ -73,8 +74,11 @@ fn run(text: Str, as_csv: Bool) -> u8 {
   }
 
   film = timeline.parse(text) catch e {
-    place = if e.line is some(line) { "line {line}: " } else { "" }
-    return report_error(bad_input, place + e.message)
+    return report_error(bad_input, match e {
+      edl.Invalid { line, message } => "EDL line {line}: {message}"
+      timeline.Invalid { line: some(line), message } => "line {line}: {message}"
+      timeline.Invalid { line: none, message } => message
+    })
   }
 
   plan = planner.make(film) catch e {

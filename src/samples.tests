@@ -2,6 +2,7 @@
 import ./film { Clip, Drive, File, Film, Rate, Shot, max_frames }
 import ./plan { Plan, Showing }
 import ./timeline
+import ./units
 
 // Generated films are small and use few clips, so that their frames often repeat or adjoin.
 pub type ClipName = a | b | c
@@ -109,8 +110,9 @@ pub fn Montage.film(self) -> Film {
   Sketch { ..@rest, opening: Edit { ..@rest.opening, extra_frames: 12 }, edits, pace: :six }.film()
 }
 
-// Writes a timeline for a film whose first files are its clips' own, as a sketch's are.
-pub fn text_of(film: Film) -> Text {
+// Writes a timeline with no shots, for a film whose first files are its clips' own, as a sketch's
+// are.
+pub fn equipment_of(film: Film) -> Text {
   var text = "rate {film.rate.pictures}/{film.rate.seconds}\npool {film.pool}B\n"
   for drive in film.drives {
     text.add("drive {drive.name} {drive.bytes_per_second}B/s seek {drive.seek / 1000}us\n")
@@ -125,7 +127,11 @@ pub fn text_of(film: Film) -> Text {
     }
   }
 
-  var end = 0
+  text
+}
+
+pub fn text_of(film: Film) -> Text {
+  var text = equipment_of(film), end = 0
   for shot in film.shots {
     if shot.start < end { text.add("dissolve {end - shot.start}\n") }
     text.add(match shot.clip {
@@ -208,4 +214,103 @@ pub fn earliest_stays(film: Film, plan: Plan) -> List<Stay> {
   }
 
   stays
+}
+
+// An event of an EDL: a gap, a C line, and perhaps a dissolve. Either line may have no length.
+pub data Event { gap: Gap, cut: Take, is_continued: Bool, dissolve: (Take, Tiny)?, uses_ax: Bool }
+pub data Take { clip: ClipName?, first: Tiny, length: TakeLength }
+
+pub table Gap | frames: Int {
+  flush       | 0
+  tight       | 0
+  short       | 1
+  long        | 7
+}
+
+pub table TakeLength | frames: Int {
+  empty              | 0
+  one                | 1
+  brief              | 3
+  long               | 12
+}
+
+// The sketch gives the rest of the film.
+pub data Reel { start: Small, events: List<Event>, sketch: Sketch } where events.size <= 8
+
+// A picture line. `beneath` is how far it runs on past its out.
+pub data Row {
+  event: Int,
+  clip: ClipName?,
+  source: Int,
+  record: Int,
+  length: Int,
+  dissolve: Int?,
+  beneath: Int,
+}
+
+pub fn Reel.rows(self) -> List<Row> {
+  var rows = List<Row>(), record = 1000 * @start
+  for index, event in @events {
+    record += event.gap.frames
+    overlap = event.dissolve.map(((incoming, frames)) => min(frames, incoming.length.frames))
+    var cut = Row {
+      event: index + 1,
+      clip: event.cut.clip,
+      source: event.cut.first,
+      record,
+      length: event.cut.length.frames,
+      dissolve: none,
+      beneath: overlap else 0,
+    }
+
+    if event.is_continued and rows.last() is some(before) {
+      cut = Row { ..cut, clip: before.clip, source: before.source + before.length }
+    }
+
+    rows.push(cut)
+    record += cut.length
+    (incoming, _) = event.dissolve else continue
+    length = incoming.length.frames
+    rows.push(Row {
+      ..cut,
+      clip: incoming.clip,
+      source: incoming.first,
+      record,
+      length,
+      dissolve: overlap,
+      beneath: 0,
+    })
+
+    record += length
+  }
+
+  rows
+}
+
+// Whether the EDL shows anything but black.
+pub fn Reel.has_footage(self) -> Bool {
+  @rows().any(row => row.clip is not none and row.length + row.beneath > 0)
+}
+
+pub fn Reel.equipment(self) -> Text { equipment_of(@sketch.film()) }
+
+pub fn Reel.edl(self) -> Text {
+  rate = @sketch.film().rate
+  var text = "TITLE: Drawn\n"
+  for rows in @rows().chunks_by(row => row.event) {
+    var names = ""
+    for row in rows {
+      name = row.clip?.name else "BL"
+      reel = if row.clip is not none and @events[row.event - 1].uses_ax { "AX" } else { name }
+      transition = if row.dissolve is some(frames) { "D {frames.zero_pad(3)}" } else { "C" }
+      times = [row.source, row.source + row.length, row.record, row.record + row.length]
+      timecodes = times.map(time => units.timecode(rate, time)).join(" ")
+      text.add("{row.event.zero_pad(3)} {reel} V {transition} {timecodes}\n")
+      names.add("* {if row.dissolve is none { "FROM" } else { "TO" }} CLIP NAME: {name}\n")
+    }
+
+    text.add(names)
+  }
+
+  text
 }

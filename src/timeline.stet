@@ -1,11 +1,15 @@
-// Reads a timeline file. README.md describes the format.
-import ./film { Clip, Drive, File, Film, FrameNumber, Rate, Shot, max_frames }
+// Reads a timeline file, and any EDL that gives its shots. README.md describes the formats.
+part conform
+
+import ./edl
+import ./film { Clip, Drive, File, Film, FrameNumber, Rate, Record, Shot, max_frames }
 import ./units
 
 // `line` is none if the problem is with the timeline as a whole.
 pub data Invalid { line: Int?, message: Text }
 
 type Parser {
+  has_edl: Bool,
   line: Int = 0,
   rate: Rate? = none,
   pool: film.ByteCount? = none,
@@ -37,7 +41,8 @@ table usage_of(keyword: Str) -> Str? {
 }
 
 // An editor may show any of these as the end of a line, so a comment mustn't run on past one.
-fn with_plain_line_breaks(take text: Text) -> Text {
+fn plain_text(given: Str) -> Text {
+  var text = copy given.trim_prefix("\u{feff}")
   for line_break in ["\r\n", "\r", "\u{b}", "\u{c}", "\u{85}", "\u{2028}", "\u{2029}"] {
     text = text.replace(line_break, "\n")
   }
@@ -45,13 +50,13 @@ fn with_plain_line_breaks(take text: Text) -> Text {
   text
 }
 
-pub fn parse(text: Str) -> Film {
+pub fn parse(text: Str, cut: Str? = none) -> Film {
   claim if succeeds {
     result.shots.sum(shot => shot.length) <= film.max_shown_frames
   }
 
-  var parser = Parser {}
-  plain = with_plain_line_breaks(text.trim_prefix("\u{feff}"))
+  var parser = Parser { has_edl: cut is not none }
+  plain = plain_text(text)
   for line in plain.lines() {
     invariant parser.shots.sum(shot => shot.length) == parser.frame_count <= film.max_shown_frames
 
@@ -59,7 +64,7 @@ pub fn parse(text: Str) -> Film {
     parser.add(line.cut('#').0.words().list())
   }
 
-  parser.finish()
+  parser.finish(cut)
 }
 
 fn Parser.invalid(self, message: Str) -> Invalid { Invalid { line: @line, message } }
@@ -71,6 +76,9 @@ fn Parser.expected(self, wanted: Str, found: Str) -> Invalid {
 fn Parser.add(edit self, words: [Str]) {
   match words {
     [] => {}
+    ["shot" | "black" | "dissolve", ..] if @has_edl => {
+      fail @invalid("the EDL gives the shots, so the timeline can't have any")
+    }
     ["rate", rate] => @set_rate(rate)
     ["pool", size] => @set_pool(size)
     ["drive", name, speed, "seek", seek] => @add_drive(name, speed, seek)
@@ -134,15 +142,20 @@ fn Parser.add_frames(edit self, clip: Size?, first: FrameNumber, length: Int) {
   @count(clip, length)
   overlap = @dissolve.take()?.length else 0
   shot = Shot { clip, first, length, start: (@shots.last()?.end() else 0) - overlap }
-  if clip is none and edit @shots.last() is some(latest) and latest.runs_into(shot) {
-    latest.length += length
-    @unmixed += length
-  } else {
-    @shots.push(shot)
-    @unmixed = length - overlap
+  is_joined = join_or_push(edit @shots, shot, may_join: clip is none)
+  @unmixed = if is_joined { @unmixed + length } else { length - overlap }
+  @shot_line = @line
+}
+
+// Returns whether the shot became part of the one before it.
+fn join_or_push(edit shots: List<Shot>, shot: Shot, may_join: Bool) -> Bool {
+  if may_join and edit shots.last() is some(latest) and latest.runs_into(shot) {
+    latest.length += shot.length
+    return true
   }
 
-  @shot_line = @line
+  shots.push(shot)
+  false
 }
 
 // Counts these frames toward the limits.
@@ -225,7 +238,7 @@ fn Parser.frame_number(self, text: Str) -> FrameNumber {
 
 fn incomplete(message: Str) -> Invalid { Invalid { line: none, message } }
 
-fn Parser.finish(take self) -> Film {
+fn Parser.finish(take self, cut: Str?) -> Film {
   @require_whole_dissolve()
   if @dissolve is some(dissolve) {
     fail Invalid { line: dissolve.line, message: "a dissolve must lead into a shot" }
@@ -233,9 +246,11 @@ fn Parser.finish(take self) -> Film {
 
   rate = @rate else fail incomplete("the timeline needs a line like \"rate 24\"")
   pool = @pool else fail incomplete("the timeline needs a line like \"pool 512MB\"")
+  var record: Record? = none
+  if cut is some(text) { record = @conform(edl.read(rate, plain_text(text))) }
   if @shots.is_empty() { fail incomplete("the timeline has no shots") }
   if @shots.all(shot => shot.clip is none) { fail incomplete("the film is only black") }
-  parsed = Film { rate, pool, drives: @drives, clips: @clips, files: @files, shots: @shots }
+  parsed = Film { rate, pool, drives: @drives, clips: @clips, files: @files, shots: @shots, record }
   if not parsed.fits_the_clock() {
     fail incomplete("at these sizes and speeds, the film could take over 30 years to play")
   }
