@@ -48,8 +48,34 @@ output was lost. If its reader closes the pipe early, as `head` does, it ends qu
     copy feast 88-99 to laptop        # read these frames from a copy
     copy feast 00:00:00:00-00:00:01:23 to laptop    # or by timecodes, below the rate line
 
+Black that cuts to black is one shot, and a film of only black is refused.
+
 A name is one word, and is declared before it's used. Give the slowest timings that your drives
 really have: the verdict is only as good as they are. NOTES.md says how reads are timed.
+
+## Planning from an EDL
+    out/prefetch --edl cut.edl drives.timeline
+
+takes the shots from a CMX 3600 EDL, and the rest from a timeline that has none. `--plan` works too.
+
+    002  AX  V  C      10:00:06:00 10:00:06:00 01:00:02:00 01:00:02:00
+    002  AX  V  D 012  14:30:00:00 14:30:03:00 01:00:02:00 01:00:05:00
+    * FROM CLIP NAME: market.mov
+    * TO CLIP NAME: wedding feast.mov
+
+- Track `B`, or any with a `V`, is picture, and sound is skipped. The film runs from the first picture
+  to the last. Timecode is non-drop, and 00:00:00:00 is a clip's frame 0.
+- The reel names the clip. Reel `AX` takes its event's FROM name on a `C` line, and otherwise its TO
+  name, with `_` for each space or `#`. Reel `BL` is black, and so is a gap in record time.
+- During a dissolve, or a wipe such as `W001 012`, the event's `C` line runs on beneath. A `C` line of
+  no length that continues the previous shot's frames is part of that shot.
+- The report gives record timecodes and event numbers, and its `copy` lines give source timecodes.
+  The CSV keeps frame numbers.
+
+It exits with 2, and names the EDL's line, for a malformed picture line, an impossible or drop-frame
+timecode, a key, an `M2` speed change, source and record lengths that differ, picture lines that
+overlap, a dissolve that outlasts its line or doesn't start where its `C` line ends, or `AX` with no
+name. Any clips that the timeline lacks are named in one message.
 
 ## How it plans
 1. It keeps a frame for its next showing if everything in between fits in the pool (src/loads.stet).

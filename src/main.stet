@@ -1,6 +1,6 @@
-// prefetch [--plan] [TIMELINE]
+// prefetch [--plan] [--edl CUT] [TIMELINE]
 //
-// Reads a timeline and prints a report on it. Only this module uses files and streams.
+// Reads a timeline and any EDL, and prints a report. Only this module uses files and streams.
 import cli
 import io
 import system
@@ -14,15 +14,15 @@ import ./report
 import ./rules
 import ./stalls
 import ./timeline
-import ./units
 
 // Plans the disk reads for an edited film, and reports where its playback would stall.
 data Options {
   timeline: cli.FileOrDash?,  // the timeline file, or else standard input
+  edl: cli.File?,             // take the shots from this CMX 3600 EDL
   plan: Bool,                 // print every read as CSV, in place of the report
 }
 
-Options is cli.Cli { timeline as "TIMELINE" }
+Options is cli.Cli { timeline as "TIMELINE", edl as "--edl CUT" }
 
 const smooth = 0
 const stalled = 1
@@ -37,43 +37,43 @@ fn report_error(exit_code: u8, message: Str) -> u8 {
 }
 
 // After its overview, the report says "Smooth" if the plan keeps time. Otherwise it says "Not
-// smooth", and ends with advice that's true of the timeline in `text`.
-spec fn is_truthful(text: Str, film: Film, plan: Plan, output: [u8]) -> Bool {
+// smooth", and ends with advice that's true of the timeline in `text`, with any EDL in `cut`.
+spec fn is_truthful(text: Str, cut: Str?, film: Film, plan: Plan, output: [u8]) -> Bool {
   overview = report.overview(film, plan).bytes
   if rules.keeps_time(film, plan.showings) {
     return output == overview + "\nSmooth: the film plays without a stall.\n".bytes
   }
 
   verdict = report.verdict(film, plan, stalls.find(film, plan)).bytes
-  found = pasting.checked_advice(text, film, plan)
+  found = pasting.checked_advice(text, cut, film, plan)
   suggestion = report.suggestion(film, found).bytes
   output == overview + "\n".bytes + verdict + "\n".bytes + suggestion
     and "Not smooth: ".bytes.is_prefix_of(verdict)
     and report.words_advice(film, found, suggestion)
-    and pasting.keeps_promise(text, film, found)
+    and pasting.keeps_promise(text, cut, film, found)
     and advice.has_none_to_spare(film, found)
 }
 
-fn full_report(text: Str, film: Film, plan: Plan) -> Text {
-  claim is_truthful(text, film, plan, result.bytes)
+fn full_report(text: Str, cut: Str?, film: Film, plan: Plan) -> Text {
+  claim is_truthful(text, cut, film, plan, result.bytes)
 
   found = stalls.find(film, plan)
   opening = "{report.overview(film, plan)}\n{report.verdict(film, plan, found)}"
   if found.is_empty() { return opening }
-  "{opening}\n{report.suggestion(film, pasting.checked_advice(text, film, plan))}"
+  "{opening}\n{report.suggestion(film, pasting.checked_advice(text, cut, film, plan))}"
 }
 
 // Plans the timeline, prints the report or the CSV, and returns the exit code.
-fn run(text: Str, as_csv: Bool) -> u8 {
+fn run(text: Str, cut: Str?, as_csv: Bool) -> u8 {
   claim if result == smooth or result == stalled {
-    timeline.parse(text) returns film
+    timeline.parse(text, cut) returns film
       and planner.make(film) returns plan
       and rules.is_safe(film, plan)
       and (result == smooth) == rules.keeps_time(film, plan.showings)
-      and (as_csv or (io.printed() is some(output) and is_truthful(text, film, plan, output)))
+      and (as_csv or (io.printed() is some(output) and is_truthful(text, cut, film, plan, output)))
   }
 
-  film = timeline.parse(text) catch e {
+  film = timeline.parse(text, cut) catch e {
     return report_error(bad_input, match e {
       edl.Invalid { line, message } => "EDL line {line}: {message}"
       timeline.Invalid { line: some(line), message } => "line {line}: {message}"
@@ -82,13 +82,17 @@ fn run(text: Str, as_csv: Bool) -> u8 {
   }
 
   plan = planner.make(film) catch e {
-    place = units.timecode(film.rate, e.position)
+    place = report.position_text(film, e.position)
     needs = "the picture at {place} needs {e.bytes.with_noun("byte")}"
     return report_error(bad_input, "{needs}, but the pool has {film.pool.with_commas()}")
   }
 
   io.with_stdout(add => {
-    if as_csv { report.write_reads(film, plan, add) } else { add(full_report(text, film, plan)) }
+    if as_csv {
+      report.write_reads(film, plan, add)
+    } else {
+      add(full_report(text, cut, film, plan))
+    }
   }) catch e {
     return report_error(output_lost, "the output is incomplete: {e.text()}")
   }
@@ -96,13 +100,28 @@ fn run(text: Str, as_csv: Bool) -> u8 {
   if plan.stall_time == 0 { smooth } else { stalled }
 }
 
+// `name` is what the editor calls this input.
+fn report_unread(name: Str, e: io.Error) -> u8 {
+  report_error(
+    bad_input,
+    if e.reason is :too_large { "the {name} is larger than 100MB" } else { "{e}" },
+  )
+}
+
 fn main() -> u8 {
   // The claim on `run` is about the whole program: it has the input, the output and the exit code.
-  claim before run(text, as_csv) {
+  claim before run(text, cut, as_csv) {
     last io.Reader.read_all returned bytes
       and bytes == text.bytes
       and last cli.read<Options> returned options
       and options.plan == as_csv
+      and (options.edl is none) == (cut is none)
+  }
+
+  claim before run(_, cut, _) {
+    if cut is some(text) {
+      any io.Reader.read_all returned bytes { bytes == text.bytes }
+    }
   }
 
   claim run.calls.size <= 1
@@ -111,9 +130,9 @@ fn main() -> u8 {
     or last run returned code and code == result
   claim never uses Stdout except [run, cli.read, cli.report]
 
-  // Whatever it's given, it reads the input once, and no further than 100MB.
+  // Whatever it's given, it reads each input once, and no further than 100MB.
   claim before io.Reader.read_all(_, max_bytes) { max_bytes <= 100_000_000 }
-  claim io.Reader.read_all.calls.size <= 1
+  claim io.Reader.read_all.calls.size <= 2
   claim never uses files except [io.reader_or_stdin, io.Reader.read_all]
   claim never uses Stdin except [io.reader_or_stdin, io.Reader.read_all]
 
@@ -121,14 +140,19 @@ fn main() -> u8 {
   claim never uses advice.find except [pasting.checked_advice]
 
   options = cli.read<Options>("prefetch") catch e { return cli.report(e) }
-  bytes = io.reader_or_stdin(options.timeline?.path()).read_all(max_input_bytes) catch e {
-    if e.reason is :too_large {
-      return report_error(bad_input, "the timeline is larger than 100MB")
+  var cut: Text? = none
+  if options.edl is some(file) {
+    given = io.reader_or_stdin(file.path()).read_all(max_input_bytes) catch e {
+      return report_unread("EDL", e)
     }
 
-    return report_error(bad_input, "{e}")
+    cut = given.into_text() else return report_error(bad_input, "the EDL isn't UTF-8 text")
+  }
+
+  bytes = io.reader_or_stdin(options.timeline?.path()).read_all(max_input_bytes) catch e {
+    return report_unread("timeline", e)
   }
 
   text = bytes.utf8() else return report_error(bad_input, "the timeline isn't UTF-8 text")
-  run(text, options.plan)
+  run(text, cut, options.plan)
 }

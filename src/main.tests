@@ -354,6 +354,15 @@ test "a loop that's a little larger than the pool is smooth too" with scenarios 
   })
 }
 
+const fades_report = """
+  Film:   175 pictures in 5 shots, 00:00:07:00 long
+  Reads:  100 frames (200MB) with 2 seeks
+  Pool:   30MB, filled for 770ms before playback
+
+  Smooth: the film plays without a stall.
+
+  """
+
 test "black and its fades are shots that read nothing" with scenarios {
   input = """
     rate 25
@@ -369,13 +378,202 @@ test "black and its fades are shots that read nothing" with scenarios {
     dissolve 25
     black 50
     """
+  expect_report(input, 0, fades_report)
+}
+
+// Runs the tool on this EDL and timeline.
+fn expect_from_edl(cut: Str, drives: Str, expected: CommandResult) {
+  files = [("cut.edl", cut.bytes), ("drives.timeline", drives.bytes)]
+  scenarios.run(main, autostart: false, files: files, () => {
+    expect run_command("--edl cut.edl drives.timeline") == expected
+  })
+}
+
+const wedding_edl = """
+  TITLE: Wedding
+  FCM: NON-DROP FRAME
+
+  001  SONG     AA    C        00:00:00:00 00:00:30:00 00:59:58:00 01:00:28:00
+  M2   SONG           024.0                00:00:00:00
+
+  002  A001     AA/V  C        10:15:00:00 10:15:04:00 01:00:00:00 01:00:04:00
+  * FROM CLIP NAME: vows take 2.mov
+
+  003  A001     A2    C        10:15:04:00 10:15:08:00 01:00:04:00 01:00:08:00
+
+  004  DRONE1   V     C        09:00:58:10 09:01:02:10 01:00:04:00 01:00:08:00
+
+  005  A002     B     C        11:30:00:00 11:30:08:00 01:00:08:00 01:00:16:00
+  AUD  3
+  """
+
+const wedding_drives = """
+  rate 25
+  pool 60MB
+  drive usb 55MB/s seek 20ms
+  drive laptop 900MB/s seek 0.1ms
+  clip A001 2MB on usb
+  clip A002 2MB on usb
+  clip DRONE1 4MB on usb
+  """
+
+test "with an EDL, the report gives record timecodes, events and source timecodes" with scenarios {
   stdout = """
-    Film:   175 pictures in 5 shots, 00:00:07:00 long
-    Reads:  100 frames (200MB) with 2 seeks
-    Pool:   30MB, filled for 770ms before playback
+    Film:   400 pictures in 3 shots, 00:00:16:00 long
+    Reads:  400 frames (1GB) with 3 seeks
+    Pool:   60MB, filled for 1.111s before playback
+
+    Not smooth: 72 stalls, 2.311s in all.
+    from         to           event  clip    stalls    lost
+    01:00:05:04  01:00:07:24    004  DRONE1      71  2.295s
+    01:00:08:00  01:00:08:00    005  A002         1    17ms
+
+    Copying 1 stretch (400MB) makes it smooth.
+    Add these lines to the timeline:
+      copy DRONE1 09:00:58:10-09:01:02:09 to laptop
+
+    """
+  expect_from_edl(wedding_edl, wedding_drives, CommandResult { exit_code: 1, stdout })
+}
+
+test "the suggested copy makes the same EDL smooth" with scenarios {
+  drives = "{wedding_drives}\n  copy DRONE1 09:00:58:10-09:01:02:09 to laptop\n"
+  stdout = """
+    Film:   400 pictures in 3 shots, 00:00:16:00 long
+    Reads:  400 frames (1GB) with 3 seeks
+    Pool:   60MB, filled for 1.111s before playback
 
     Smooth: the film plays without a stall.
 
     """
-  expect_report(input, 0, stdout)
+  expect_from_edl(wedding_edl, drives, CommandResult { exit_code: 0, stdout })
+}
+
+test "a picture that's too large is named by its record timecode" with scenarios {
+  expected = refused("the picture at 01:00:04:00 needs 4,000,000 bytes, but the pool has 3,000,000")
+  expect_from_edl(wedding_edl, wedding_drives.replace("60MB", "3MB"), expected)
+}
+
+test "an EDL may have clip names, a dissolve, a wipe and rapid cuts" with scenarios {
+  cut = """
+    TITLE: Feast
+    FCM: NON-DROP FRAME
+
+    001  AX       V     C        10:00:04:00 10:00:06:00 10:00:00:00 10:00:02:00
+    * FROM CLIP NAME: market.mov
+
+    002  AX       V     C        10:00:06:00 10:00:06:00 10:00:02:00 10:00:02:00
+    002  AX       V     D    012 14:30:00:00 14:30:03:00 10:00:02:00 10:00:05:00
+    EFFECTS NAME IS CROSS DISSOLVE
+    * FROM CLIP NAME: market.mov
+    * TO CLIP NAME: wedding feast #2.mov
+
+    003  AX       V     C        00:00:01:00 00:00:01:08 10:00:05:00 10:00:05:08
+    * FROM CLIP NAME: drums.mov
+
+    004  AX       V     C        00:00:09:20 00:00:10:04 10:00:05:08 10:00:05:16
+    * FROM CLIP NAME: drums.mov
+
+    005  AX       V     C        00:00:20:00 00:00:20:08 10:00:05:16 10:00:06:00
+    * FROM CLIP NAME: drums.mov
+
+    006  AX       V     C        14:31:00:00 14:31:02:00 10:00:06:00 10:00:08:00
+    006  AX       V     W001 006 10:02:00:00 10:02:02:00 10:00:08:00 10:00:10:00
+    * FROM CLIP NAME: wedding feast #2.mov
+    * TO CLIP NAME: market.mov
+    """
+  drives = """
+    rate 24000/1001
+    pool 40MB
+    drive lacie 60MB/s seek 14ms
+    drive wd 60MB/s seek 14ms
+    clip market.mov 2MB on lacie
+    clip wedding_feast__2.mov 2MB on wd
+    clip drums.mov 1MB on lacie
+    """
+  stdout = """
+    Film:   240 pictures in 7 shots, 00:00:10:00 long
+    Reads:  258 frames (492MB) with 7 seeks
+    Pool:   40MB, filled for 681ms before playback
+
+    1 run of rapid cuts:
+    from         shots  buffered  of pool
+    10:00:05:00      3      38MB      95%
+
+    Smooth: the film plays without a stall.
+
+    """
+  expect_from_edl(cut.replace("\n", "\r\n"), drives, CommandResult { exit_code: 0, stdout })
+}
+
+const two_reels = """
+  rate 25
+  pool 30MB
+  drive usb 40MB/s seek 20ms
+  clip A001 2MB on usb
+  clip A002 2MB on usb
+  """
+
+test "an EDL's black, gaps and fades get the report of those typed by hand" with scenarios {
+  cut = """
+    TITLE: Fades
+    001  BL       V     C        00:00:00:00 00:00:00:00 01:00:00:00 01:00:00:00
+    001  A001     V     D    025 10:00:00:00 10:00:02:00 01:00:00:00 01:00:02:00
+    002  A002     V     C        11:00:00:00 11:00:01:00 01:00:04:00 01:00:05:00
+    003  A002     V     C        11:00:01:00 11:00:01:00 01:00:05:00 01:00:05:00
+    003  BL       V     D    025 00:00:00:00 00:00:01:00 01:00:05:00 01:00:06:00
+    004  BL       V     C        00:00:00:00 00:00:01:00 01:00:06:00 01:00:07:00
+    """
+  expect_from_edl(cut, two_reels, CommandResult { exit_code: 0, stdout: fades_report })
+}
+
+test "with an EDL, the CSV keeps frame numbers and has no rows for black" with scenarios {
+  cut = """
+    001  A001     V     C        01:00:00:24 01:00:01:01 01:00:00:00 01:00:00:02
+    002  A001     V     C        01:00:01:01 01:00:01:02 01:00:00:05 01:00:00:06
+    """
+  input = "rate 25\npool 10MB\ndrive usb 100MB/s seek 10ms\nclip A001 1MB on usb\n"
+  stdout = """
+    drive,clip,frame,start_ns,ready_ns,shown_ns,discard_ns
+    usb,A001,90024,0,20000000,40000000,80000000
+    usb,A001,90025,20000000,30000000,80000000,120000000
+    usb,A001,90026,30000000,40000000,240000000,280000000
+
+    """
+  with_tool(() => {
+    scenarios.write_file("cut.edl", cut)
+    expect run_command("--plan --edl cut.edl", input: input)
+      == CommandResult { exit_code: 0, stdout }
+  })
+}
+
+test "an EDL is refused with its line" with scenarios {
+  cut = """
+    TITLE: Slow motion
+    FCM: NON-DROP FRAME
+
+    001  A001     V     C        10:00:00:00 10:00:02:00 01:00:00:00 01:00:02:00
+    002  A002     V     C        11:00:00:00 11:00:02:00 01:00:02:00 01:00:04:00
+    * FROM CLIP NAME: confetti.mov
+    M2   A002           012.5                11:00:00:00
+    """
+  expect_from_edl(cut, two_reels, refused("EDL line 7: an M2 speed change isn't supported"))
+}
+
+test "the missing clips are named in one message" with scenarios {
+  cut = """
+    001  B007     V     C        10:00:00:00 10:00:02:00 01:00:00:00 01:00:02:00
+    002  A001     V     C        11:00:00:00 11:00:02:00 01:00:02:00 01:00:04:00
+    003  DRONE9   V     C        12:00:00:00 12:00:02:00 01:00:04:00 01:00:06:00
+    """
+  expected = refused("the timeline lacks 2 clips that the EDL shows: B007, DRONE9")
+  expect_from_edl(cut, two_reels, expected)
+}
+
+test "an EDL that can't be read exits with 2" with scenarios {
+  with_tool(() => {
+    expect run_command("--edl x easy") == refused(`"x": no such file or folder`)
+    scenarios.write_file("binary", [u8(0xff)])
+    expect run_command("--edl binary easy") == refused("the EDL isn't UTF-8 text")
+  })
 }

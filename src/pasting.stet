@@ -9,27 +9,29 @@ fn pasted(text: Str, film: Film, found: Advice) -> Text {
   "{text}\n{report.lines_to_add(film, found)}"
 }
 
-// With the suggested lines at its end, the timeline is accepted and loses just the promised time.
-// It's still the editor's own film, on the same pool, and none of the listed drives has changed.
-pub spec fn keeps_promise(text: Str, film: Film, found: Advice?) -> Bool {
+// With the suggested lines at its end, and the same EDL, the timeline is accepted and loses just
+// the promised time. It's still the editor's own film, on the same pool, and none of the listed
+// drives has changed.
+pub spec fn keeps_promise(text: Str, cut: Str?, film: Film, found: Advice?) -> Bool {
   promised = found else return true
-  timeline.parse(pasted(text, film, promised)) returns after
+  timeline.parse(pasted(text, film, promised), cut) returns after
     and advice.loses(after, promised.stall_time)
     and after.shots == film.shots
+    and after.record == film.record
     and after.clips == film.clips
     and after.rate == film.rate
     and after.pool == film.pool
     and film.drives.is_prefix_of(after.drives)
 }
 
-// `film` is what `text` describes.
-pub fn checked_advice(text: Str, film: Film, plan: Plan) -> Advice? {
-  claim keeps_promise(text, film, result)
+// `film` is what the timeline in `text` describes, with the EDL in `cut` if there is one.
+pub fn checked_advice(text: Str, cut: Str?, film: Film, plan: Plan) -> Advice? {
+  claim keeps_promise(text, cut, film, result)
   claim advice.has_none_to_spare(film, result)
   claim if result is some(promised) { promised.stall_time < plan.stall_time }
 
   found = try advice.find(film, plan)
-  after = timeline.parse(pasted(text, film, found)) catch _ {
+  after = timeline.parse(pasted(text, film, found), cut) catch _ {
     panic("the suggested lines can't be read")
   }
 

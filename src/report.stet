@@ -12,6 +12,16 @@ import ./units { size_text, time_text, timecode }
 pub const smooth = "Smooth: the film plays without a stall.\n"
 const no_advice = "No copy was found that shortens the stalls. Try a larger pool.\n"
 
+// With an EDL, this is the record timecode.
+pub fn position_text(film: Film, position: Int) -> Text {
+  timecode(film.rate, (film.record?.start else 0) + position)
+}
+
+// With an EDL, this is the source timecode.
+fn frame_text(film: Film, number: Int) -> Text {
+  if film.record is none { "{number}" } else { timecode(film.rate, number) }
+}
+
 // The part of the report that comes before its verdict.
 pub fn overview(film: Film, plan: Plan) -> Text {
   runs = rapid_cuts.find(film, plan)
@@ -39,7 +49,7 @@ fn rapid_runs(film: Film, runs: [Run]) -> Text {
   var rows: List<List<Text>> = [["from", "shots", "buffered", "of pool"]]
   for run in runs {
     rows.push([
-      timecode(film.rate, run.start),
+      position_text(film, run.start),
       run.shots.with_commas(),
       size_text(run.buffered),
       "{i128(run.buffered) * 100 / film.pool}%",
@@ -56,13 +66,14 @@ pub fn verdict(film: Film, plan: Plan, found: [Stall]) -> Text {
   if found.is_empty() { return smooth }
 
   // A drive that can't keep up is late with frame after frame, so each shot gets just one row.
-  var rows: List<List<Text>> = [["from", "to", "shot", "clip", "stalls", "lost"]]
+  heading = if film.record is none { "shot" } else { "event" }
+  var rows: List<List<Text>> = [["from", "to", heading, "clip", "stalls", "lost"]]
   for shot, group in found.group_by(stall => stall.shot(film, plan)) {
     clip = film.shots[shot].clip else panic("black is never late")
     rows.push([
-      timecode(film.rate, group[0].position),
-      timecode(film.rate, group[group.size - 1].position),
-      "{shot + 1}",
+      position_text(film, group[0].position),
+      position_text(film, group[group.size - 1].position),
+      if film.record is some(record) { record.events[shot] } else { "{shot + 1}" },
       film.clips[clip].name,
       group.size.with_commas(),
       time_text(group.sum(stall => stall.delay)),
@@ -129,9 +140,8 @@ pub fn lines_to_add(film: Film, advice: Advice) -> Text {
   }
 
   for file in advice.copies {
-    text.add(
-      "  copy {film.clips[file.clip].name} {file.first}-{file.last} to {names[file.drive]}\n"
-    )
+    frames = "{frame_text(film, file.first)}-{frame_text(film, file.last)}"
+    text.add("  copy {film.clips[file.clip].name} {frames} to {names[file.drive]}\n")
   }
 
   text

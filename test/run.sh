@@ -68,6 +68,18 @@ echo >> padded
 expect_too_large "$PROGRAM" padded
 expect_too_large sh -c 'cat padded | "$PROGRAM"'
 
+# An EDL has the same limit, and may come from a pipe too.
+grep -Ev '^(shot|dissolve)' film > drives
+echo '001 vows V C 10:00:00:00 10:00:02:00 01:00:00:00 01:00:02:00' > cut
+{ head -c $((100000000 - $(wc -c < cut))) /dev/zero | tr '\0' ' '; cat cut; } > padded
+expect_exit 0 "$PROGRAM" --edl padded drives
+expect_exit 0 sh -c 'cat padded | "$PROGRAM" --edl /dev/stdin drives'
+echo >> padded
+for edl in padded movie /dev/zero; do
+  expect_exit 2 "$PROGRAM" --edl $edl drives
+  echo 'prefetch: the EDL is larger than 100MB' | cmp - err
+done
+
 expect_exit 2 "$PROGRAM" missing
 expect_text err 'no such file or folder'
 
