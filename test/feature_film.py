@@ -2,20 +2,23 @@
 """Plans a long film with the built program, follows its advice, and replays the printed plan.
 
 The replay shares no code with the program, so it also covers the parser and the CSV writer.
-The film lasts for an hour, or for as many as the argument says.
 """
+import argparse
 import collections
 import csv
 import os
 import random
 import subprocess
-import sys
 
 SECOND = 10**9
 MB = 10**6
 PICTURES, SECONDS = 24000, 1001
 POOL = 200 * MB
-HOURS = int(sys.argv[1]) if len(sys.argv) > 1 else 1
+
+parser = argparse.ArgumentParser()
+parser.add_argument("hours", type=int, nargs="?", default=1)
+parser.add_argument("--unweighed", action="store_true", help="leave spare copies in the advice")
+args = parser.parse_args()
 
 rng = random.Random(1)
 drives = {f"usb{n}": (60 + 10 * n, 40 + 40 * n) for n in range(4)}  # MB/s, and ms to seek
@@ -28,7 +31,7 @@ lines += [f"clip {name} {size}MB on {drive}" for name, (size, drive) in clips.it
 
 showings = []  # the position, clip and number of every frame on the screen
 end = unmixed = 0
-while end < HOURS * 3600 * 24:
+while end < args.hours * 3600 * 24:
     is_rapid = rng.random() < 0.2
     scene = rng.sample(sorted(clips), 3)
     for _ in range(rng.randint(5, 80) if is_rapid else rng.randint(1, 8)):
@@ -43,14 +46,15 @@ while end < HOURS * 3600 * 24:
         end += unmixed
 
 
-def run(expected_code, *options):
+def run(timeline, expected_code, *options):
     command = [os.environ["PROGRAM"], *options]
-    done = subprocess.run(command, input="\n".join(lines), capture_output=True, text=True)
+    done = subprocess.run(command, input="\n".join(timeline), capture_output=True, text=True)
     assert done.returncode == expected_code, (done.returncode, done.stderr)
     return done.stdout
 
 
-report = run(1)
+# Copies aren't weighed in a film of over 500,000 frames, and black at the end needs no reads.
+report = run(lines + ["black 500000"] if args.unweighed else lines, 1)
 assert "makes it smooth" in report, report
 copies = [line for line in report.splitlines() if line.startswith("  copy ")]
 lines += copies
@@ -59,7 +63,7 @@ files = {name: [(0, float("inf"), drive)] for name, (_, drive) in clips.items()}
 for _, clip, frames, _, drive in map(str.split, copies):
     files[clip].append((*map(int, frames.split("-")), drive))
 
-rows = list(csv.reader(run(0, "--plan").splitlines()))[1:]
+rows = list(csv.reader(run(lines, 0, "--plan").splitlines()))[1:]
 heads, changes, stays = {}, collections.Counter(), collections.defaultdict(list)
 for drive, clip, *numbers in rows:
     frame, start, ready, _, discard = map(int, numbers)
