@@ -18,6 +18,7 @@ POOL = 200 * MB
 parser = argparse.ArgumentParser()
 parser.add_argument("hours", type=int, nargs="?", default=1)
 parser.add_argument("--unweighed", action="store_true", help="leave spare copies in the advice")
+parser.add_argument("--edl", action="store_true", help="add black, and give the shots as an EDL")
 args = parser.parse_args()
 
 rng = random.Random(1)
@@ -28,7 +29,10 @@ clips = {f"c{n}": (rng.randint(1, 4), f"usb{n % 4}") for n in range(400)}  # MB 
 lines = [f"rate {PICTURES}/{SECONDS}", f"pool {POOL}B"]
 lines += [f"drive {name} {speed}MB/s seek {seek}ms" for name, (speed, seek) in drives.items()]
 lines += [f"clip {name} {size}MB on {drive}" for name, (size, drive) in clips.items()]
+equipment = list(lines)
 
+Shot = collections.namedtuple("Shot", "clip first length start overlap")  # The clip may be BL.
+shots = []
 showings = []  # the position, clip and number of every frame on the screen
 end = unmixed = 0
 while end < args.hours * 3600 * 24:
@@ -40,10 +44,42 @@ while end < args.hours * 3600 * 24:
         clip, first = rng.choice(scene), rng.randint(0, 300)
         if overlap:
             lines.append(f"dissolve {overlap}")
-        lines.append(f"shot {clip} {first}-{first + length - 1}")
-        showings += [(end - overlap + n, clip, first + n) for n in range(length)]
+        if args.edl and shots and rng.random() < 0.05:
+            clip = "BL"
+            lines.append(f"black {length}")
+        else:
+            lines.append(f"shot {clip} {first}-{first + length - 1}")
+            showings += [(end - overlap + n, clip, first + n) for n in range(length)]
+        shots.append(Shot(clip, first, length, end - overlap, overlap))
         unmixed = length - overlap
         end += unmixed
+
+
+def timecode(frame):
+    return f"{frame // 86400:02}:{frame // 1440 % 60:02}:{frame // 24 % 60:02}:{frame % 24:02}"
+
+
+def frame_number(text):
+    if ":" not in text:
+        return int(text)
+    hours, minutes, seconds, frames = map(int, text.split(":"))
+    return ((hours * 60 + minutes) * 60 + seconds) * 24 + frames
+
+
+def edl_line(event, shot, transition, start, stop):
+    source, record = shot.first - shot.start, frame_number("09:59:58:00")
+    times = (source + start, source + stop, record + start, record + stop)
+    return f"{event % 1000:03} {shot.clip} V {transition} {' '.join(map(timecode, times))}\r\n"
+
+
+def edl_lines():
+    for event, shot in enumerate(shots):
+        stop = shots[event + 1].start if event + 1 < len(shots) else end
+        if shot.overlap:
+            yield edl_line(event, shots[event - 1], "C", shot.start, shot.start)
+            yield edl_line(event, shot, f"D {shot.overlap:03}", shot.start, stop)
+        elif shot.clip != "BL" or stop == end:  # Other black is left as a gap.
+            yield edl_line(event, shot, "C", shot.start, stop)
 
 
 def run(timeline, expected_code, *options):
@@ -53,17 +89,26 @@ def run(timeline, expected_code, *options):
     return done.stdout
 
 
-# Copies aren't weighed in a film of over 500,000 frames, and black at the end needs no reads.
-report = run(lines + ["black 500000"] if args.unweighed else lines, 1)
+if args.edl:
+    with open("cut.edl", "w", newline="") as cut:
+        cut.writelines(edl_lines())
+    report = run(equipment, 1, "--edl", "cut.edl")
+else:
+    # Copies aren't weighed in a film of over 500,000 frames, and black at the end needs no reads.
+    report = run(lines + ["black 500000"] if args.unweighed else lines, 1)
 assert "makes it smooth" in report, report
 copies = [line for line in report.splitlines() if line.startswith("  copy ")]
 lines += copies
 
 files = {name: [(0, float("inf"), drive)] for name, (_, drive) in clips.items()}
 for _, clip, frames, _, drive in map(str.split, copies):
-    files[clip].append((*map(int, frames.split("-")), drive))
+    files[clip].append((*map(frame_number, frames.split("-")), drive))
 
-rows = list(csv.reader(run(lines, 0, "--plan").splitlines()))[1:]
+plan = run(lines, 0, "--plan")
+if args.edl:
+    assert run(equipment + copies, 0, "--plan", "--edl", "cut.edl") == plan, "the EDL's plan differs"
+
+rows = list(csv.reader(plan.splitlines()))[1:]
 heads, changes, stays = {}, collections.Counter(), collections.defaultdict(list)
 for drive, clip, *numbers in rows:
     frame, start, ready, _, discard = map(int, numbers)
