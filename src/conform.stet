@@ -7,9 +7,14 @@ fn shown_length(lines: [edl.Line], index: Size) -> Int {
 }
 
 fn Parser.conform(edit self, lines: [edl.Line]) -> Record {
+  proved require @is_counted()
+  claim if succeeds { @is_counted() }
+
   @require_clips(lines)
   var record = Record { start: 0, events: [] }
   for index, line in lines {
+    invariant @is_counted()
+
     length = shown_length(lines, index)
     if length == 0 { continue }
     if @shots.is_empty() { record.start = line.record_in }

@@ -58,13 +58,17 @@ pub fn parse(text: Str, cut: Str? = none) -> Film {
   var parser = Parser { has_edl: cut is not none }
   plain = plain_text(text)
   for line in plain.lines() {
-    invariant parser.shots.sum(shot => shot.length) == parser.frame_count <= film.max_shown_frames
+    invariant parser.is_counted()
 
     parser.line += 1
     parser.add(line.cut('#').0.words().list())
   }
 
   parser.finish(cut)
+}
+
+spec fn Parser.is_counted(self) -> Bool {
+  @shots.sum(shot => shot.length) == @frame_count <= film.max_shown_frames
 }
 
 fn Parser.invalid(self, message: Str) -> Invalid { Invalid { line: @line, message } }
@@ -149,6 +153,8 @@ fn Parser.add_frames(edit self, clip: Size?, first: FrameNumber, length: Int) {
 
 // Returns whether the shot became part of the one before it.
 fn join_or_push(edit shots: List<Shot>, shot: Shot, may_join: Bool) -> Bool {
+  claim shots.sum(each => each.length) == (old shots).sum(each => each.length) + shot.length
+
   if may_join and edit shots.last() is some(latest) and latest.runs_into(shot) {
     latest.length += shot.length
     return true
@@ -239,6 +245,11 @@ fn Parser.frame_number(self, text: Str) -> FrameNumber {
 fn incomplete(message: Str) -> Invalid { Invalid { line: none, message } }
 
 fn Parser.finish(take self, cut: Str?) -> Film {
+  proved require @is_counted()
+  claim if succeeds {
+    result.shots.sum(shot => shot.length) <= film.max_shown_frames
+  }
+
   @require_whole_dissolve()
   if @dissolve is some(dissolve) {
     fail Invalid { line: dissolve.line, message: "a dissolve must lead into a shot" }
