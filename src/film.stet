@@ -59,6 +59,15 @@ pub fn Shot.runs_into(self, next: Shot) -> Bool {
   next.start == @end() and next.clip == @clip and (@clip is none or next.first == @first + @length)
 }
 
+// Whether this shot puts that frame of the named clip on the screen at that position.
+pub spec fn Shot.shows(self, clips: [Clip], position: Int, name: Str, number: Int) -> Bool {
+  @clip is some(index)
+    and clips.get(index) is some(clip)
+    and clip.name == name
+    and @start <= position < @start + @length
+    and number == @first + position - @start
+}
+
 // The number of pictures in the film.
 pub fn Film.length(self) -> Int { @shots.last()?.end() else 0 }
 

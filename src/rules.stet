@@ -11,6 +11,7 @@ pub spec fn is_safe(film: Film, plan: Plan) -> Bool {
     and stays_within_pool(film, plan.reads)
     and obeys_drives(film, plan.reads)
     and supplies_every_shot(film, plan)
+    and shows_nothing_else(film, plan)
     and shows_in_turn(film, plan.showings)
     and states_its_stall_time(film, plan)
 }
@@ -99,8 +100,16 @@ spec fn supplies(film: Film, plan: Plan, read: Read, shot: Shot, position: Int) 
     and showing.time + due(film, position + 1) - due(film, position) <= read.discard
 }
 
+// The reads that make up the picture at this position. Black has none.
+spec fn reads_shown(plan: Plan, position: Int) -> [Read] {
+  showing = plan.showings.get(position) else return []
+  [outgoing, incoming] = showing.reads else return []
+  if outgoing >= plan.reads.size or incoming >= plan.reads.size { return [] }
+  [plan.reads[outgoing], plan.reads[incoming]]
+}
+
 spec fn is_supplied(film: Film, plan: Plan, shot: Shot, position: Int) -> Bool {
-  any read in plan.reads { supplies(film, plan, read, shot, position) }
+  any read in reads_shown(plan, position) { supplies(film, plan, read, shot, position) }
 }
 
 // Both shots of a dissolve cover its positions, so this puts their frames in the pool together.
@@ -110,6 +119,38 @@ spec fn supplies_every_shot(film: Film, plan: Plan) -> Bool {
       shot.clip is none or is_supplied(film, plan, shot, position)
     }
   }
+}
+
+spec fn is_frame_of(film: Film, read: Read, shot: Shot, position: Int) -> Bool {
+  file = film.files.get(read.file) else return false
+  file.clip == shot.clip
+    and shot.start <= position < shot.start + shot.length
+    and read.number == shot.first + position - shot.start
+}
+
+// No picture has a frame that isn't in a shot there, so black stays black.
+spec fn shows_nothing_else(film: Film, plan: Plan) -> Bool {
+  every position in 0..plan.showings.size {
+    every read in reads_shown(plan, position) {
+      any shot in film.shots { is_frame_of(film, read, shot, position) }
+    }
+  }
+}
+
+// Whether the plan puts that frame of the named clip on the screen at that position.
+pub spec fn shows(film: Film, plan: Plan, position: Int, name: Str, number: Int) -> Bool {
+  any read in reads_shown(plan, position) {
+    film.files.get(read.file) is some(file)
+      and film.clips.get(file.clip) is some(clip)
+      and clip.name == name
+      and read.number == number
+  }
+}
+
+pub proof fn shows_just_the_shots(film: Film, plan: Plan, position: Int, name: Str, number: Int) {
+  require is_safe(film, plan)
+  claim shows(film, plan, position, name, number)
+    == any shot in film.shots { shot.shows(film.clips, position, name, number) }
 }
 
 // No picture is cut short by the next.
@@ -181,6 +222,7 @@ pub fn check(film: Film, plan: Plan) -> Bool {
     and check_pool(film, plan.reads)
     and check_drives(film, plan.reads)
     and check_shots(film, plan)
+    and check_pictures(film, plan)
     and check_showings(film, plan.showings)
     and check_stall_time(film, plan)
 }
@@ -371,14 +413,47 @@ fn check_frame(film: Film, plan: Plan, shot: Shot, position: Size) -> Bool {
   showing = plan.showings.get(position) else return false
   end = i128(showing.time) + film.rate.due(position + 1) - film.rate.due(position)
   reads = showing.reads else return false
+  if reads[0] >= plan.reads.size or reads[1] >= plan.reads.size { return false }
   for index in reads {
-    read = plan.reads.get(index) else return false
+    read = plan.reads[index]
     file = film.files.get(read.file) else return false
     is_wanted = file.clip == shot.clip and read.number == shot.first + position - shot.start
     if is_wanted and read.ready <= showing.time and end <= read.discard { return true }
   }
 
   false
+}
+
+fn check_pictures(film: Film, plan: Plan) -> Bool {
+  claim if result { shows_nothing_else(film, plan) }
+
+  // A picture comes from the first shot that hasn't ended, and from the next in a dissolve.
+  var first = 0
+  for position, showing in plan.showings {
+    while film.shots.get(first) is some(shot) and shot.end() <= position { first += 1 }
+    reads = showing.reads else continue
+    for index in reads {
+      read = plan.reads.get(index) else return false
+      if not (check_source(film, read, first, position)
+          or check_source(film, read, first + 1, position)) {
+        return false
+      }
+    }
+  }
+
+  true
+}
+
+fn check_source(film: Film, read: Read, index: Int, position: Size) -> Bool {
+  claim if result {
+    any shot in film.shots { is_frame_of(film, read, shot, position) }
+  }
+
+  shot = film.shots.get(index) else return false
+  file = film.files.get(read.file) else return false
+  file.clip == shot.clip
+    and shot.start <= position < shot.end()
+    and read.number == shot.first + position - shot.start
 }
 
 fn check_showings(film: Film, showings: [Showing]) -> Bool {

@@ -50,6 +50,19 @@ test "a wrong or missing frame is rejected" {
   expect not accepts((edit changed) => for edit read in changed.reads { read.number += 1 })
 }
 
+test "a frame that no shot has there is rejected, in black or beside the right one" {
+  roomy = on_one_drive("1GB", "50MB/s seek 50ms", "shot a 0-1\nblack 1\nshot a 0-1")
+  var changed = planner.make(roomy)
+  expect check(roomy, changed)
+  changed.showings[each(1, 2)].reads = [0, 1]
+  expect not check(roomy, changed)
+}
+
+test "a shot that's shown as black is rejected" {
+  position = each(0..3)
+  expect not accepts((edit changed) => changed.showings[position].reads = none)
+}
+
 test "a frame has to come from the last file that has it" {
   shots = "shot a 4-6"
   made = planner.make(on_one_drive("2MB", "50MB/s seek 50ms", "copy a 0-9 to usb\n{shots}"))
