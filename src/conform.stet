@@ -6,36 +6,62 @@ fn shown_length(lines: [edl.Line], index: Size) -> Int {
   lines[index].length + (lines.get(index + 1)?.dissolve else 0)
 }
 
+// At each record timecode, the shots show just the frames that the first `count` lines do.
+pub spec fn agree(shots: [Shot], clips: [Clip], start: Int, lines: [edl.Line], count: Int) -> Bool {
+  every position: Int, name: Text, number: Int {
+    film.shots_show(shots, clips, position, name, number)
+      == edl.shows(lines, count, start + position, name, number)
+  }
+}
+
 fn Parser.conform(edit self, lines: [edl.Line]) -> Record {
   proved require @is_counted()
+  proved require @shots.is_empty(), @knows_its_clips()
   claim if succeeds { @is_counted() }
+  claim if succeeds { agree(@shots, @clips, result.start, lines, lines.size) }
 
   @require_clips(lines)
   var record = Record { start: 0, events: [] }
   for index, line in lines {
     invariant @is_counted()
+    invariant agree(@shots, @clips, record.start, lines, index)
 
-    length = shown_length(lines, index)
-    if length == 0 { continue }
+    if shown_length(lines, index) == 0 { continue }
     if @shots.is_empty() { record.start = line.record_in }
-
-    start = line.record_in - record.start
-    end = @shots.last()?.end() else 0
-    if end < start {
-      @add_piece(line, Shot { clip: none, first: 0, length: start - end, start: end })
-    }
-
-    var shot = Shot { clip: none, first: 0, length, start }
-    if line.clip is some(name) {
-      shot = Shot { ..shot, clip: @clip_named(name), first: line.source_in }
-    }
-
-    @add_piece(line, shot)
+    @add_line(lines, index, record.start)
     record.events.grow_to(@shots.size, line.event)
   }
 
   if @shots.is_empty() { fail incomplete("the EDL has no pictures") }
   record
+}
+
+// `origin` is the record timecode of the film's first picture.
+fn Parser.add_line(edit self, lines: [edl.Line], index: Size, origin: FrameNumber) {
+  proved require @is_counted(), @knows_its_clips()
+  claim if succeeds { @is_counted() }
+  claim if succeeds {
+    every position: Int, name: Text, number: Int {
+      film.shots_show(@shots, @clips, position, name, number)
+        == (film.shots_show(old @shots, @clips, position, name, number)
+          or edl.line_shows(lines, index, origin + position, name, number))
+    }
+  }
+
+  line = lines[index]
+  start = line.record_in - origin
+  end = @shots.last()?.end() else 0
+  if end < start {
+    @add_piece(line, Shot { clip: none, first: 0, length: start - end, start: end })
+  }
+
+  length = shown_length(lines, index)
+  shot = match line.clip {
+    some(name) => Shot { clip: @clip_named(name), first: line.source_in, length, start }
+    none => Shot { clip: none, first: 0, length, start }
+  }
+
+  @add_piece(line, shot)
 }
 
 // Adds what the line shows, or the gap before it.

@@ -17,6 +17,20 @@ pub data Line {
 
 pub fn Line.record_out(self) -> Int { @record_in + @length }
 
+// Whether the line at `index` shows that frame of the named clip at that record timecode. It lasts
+// until its out, and then until the end of any dissolve on the next line.
+pub spec fn line_shows(lines: [Line], index: Int, time: Int, name: Str, number: Int) -> Bool {
+  line = lines.get(index) else return false
+  clip = line.clip else return false
+  end = line.record_in + line.length + (lines.get(index + 1)?.dissolve else 0)
+  clip == name and line.record_in <= time < end and number == line.source_in + time - line.record_in
+}
+
+// Whether one of the first `count` lines shows it.
+pub spec fn shows(lines: [Line], count: Int, time: Int, name: Str, number: Int) -> Bool {
+  any index in 0..count { line_shows(lines, index, time, name, number) }
+}
+
 type Reader { rate: Rate, line: Int = 0, pictures: List<Line> = [], event: Event = Event {} }
 
 // The comments that complete an event's lines come after them.

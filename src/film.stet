@@ -59,7 +59,17 @@ pub fn Shot.runs_into(self, next: Shot) -> Bool {
   next.start == @end() and next.clip == @clip and (@clip is none or next.first == @first + @length)
 }
 
-// Whether this shot puts that frame of the named clip on the screen at that position.
+// Whether a shot puts that frame of the named clip on the screen at that position.
+pub spec fn shots_show(
+  shots: [Shot],
+  clips: [Clip],
+  position: Int,
+  name: Str,
+  number: Int,
+) -> Bool {
+  any shot in shots { shot.shows(clips, position, name, number) }
+}
+
 pub spec fn Shot.shows(self, clips: [Clip], position: Int, name: Str, number: Int) -> Bool {
   @clip is some(index)
     and clips.get(index) is some(clip)

@@ -6,7 +6,7 @@ import io
 import system
 import ./advice
 import ./edl
-import ./film { Film }
+import ./film { Film, shots_show }
 import ./pasting
 import ./plan { Plan }
 import ./planner
@@ -54,6 +54,29 @@ spec fn is_truthful(text: Str, cut: Str?, film: Film, plan: Plan, output: [u8]) 
     and advice.has_none_to_spare(film, found)
 }
 
+// At each record timecode, the plan shows exactly the frames that the EDL in `cut` shows there.
+spec fn shows_the_edl(cut: Str?, film: Film, plan: Plan) -> Bool {
+  text = cut else return true
+  record = film.record else return false
+  timeline.read_edl(film.rate, text) returns lines
+    and every position: Int, name: Text, number: Int {
+      rules.shows(film, plan, position, name, number)
+        == edl.shows(lines, lines.size, record.start + position, name, number)
+    }
+}
+
+proof fn follows_through(cut: Str?, film: Film, plan: Plan) {
+  require timeline.follows_edl(film, cut), rules.is_safe(film, plan)
+  claim shows_the_edl(cut, film, plan)
+
+  prove every position: Int, name: Text, number: Int {
+    rules.shows(film, plan, position, name, number)
+      == shots_show(film.shots, film.clips, position, name, number)
+  } by {
+    rules.shows_just_the_shots(film, plan, position, name, number)
+  }
+}
+
 fn full_report(text: Str, cut: Str?, film: Film, plan: Plan) -> Text {
   claim is_truthful(text, cut, film, plan, result.bytes)
 
@@ -73,6 +96,12 @@ fn run(text: Str, cut: Str?, as_csv: Bool) -> u8 {
       and (as_csv or (io.printed() is some(output) and is_truthful(text, cut, film, plan, output)))
   }
 
+  claim if result == smooth or result == stalled {
+    timeline.parse(text, cut) returns film
+      and planner.make(film) returns plan
+      and shows_the_edl(cut, film, plan)
+  }
+
   film = timeline.parse(text, cut) catch e {
     return report_error(bad_input, match e {
       edl.Invalid { line, message } => "EDL line {line}: {message}"
@@ -87,6 +116,7 @@ fn run(text: Str, cut: Str?, as_csv: Bool) -> u8 {
     return report_error(bad_input, "{needs}, but the pool has {film.pool.with_commas()}")
   }
 
+  proof follows_through(cut, film, plan)
   io.with_stdout(add => {
     if as_csv {
       report.write_reads(film, plan, add)

@@ -2,7 +2,7 @@
 //
 // The check reads just the film and the plan, and none of the planner's tables. So the planner can
 // be changed freely, and at worst its plan is rejected.
-import ./film { ByteCount, Film, Shot, second }
+import ./film { ByteCount, Film, Shot, second, shots_show }
 import ./plan { Plan, Read, Showing }
 
 pub spec fn is_safe(film: Film, plan: Plan) -> Bool {
@@ -150,7 +150,7 @@ pub spec fn shows(film: Film, plan: Plan, position: Int, name: Str, number: Int)
 pub proof fn shows_just_the_shots(film: Film, plan: Plan, position: Int, name: Str, number: Int) {
   require is_safe(film, plan)
   claim shows(film, plan, position, name, number)
-    == any shot in film.shots { shot.shows(film.clips, position, name, number) }
+    == shots_show(film.shots, film.clips, position, name, number)
 }
 
 // No picture is cut short by the next.

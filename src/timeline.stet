@@ -51,6 +51,7 @@ fn plain_text(given: Str) -> Text {
 }
 
 pub fn parse(text: Str, cut: Str? = none) -> Film {
+  claim if succeeds { follows_edl(result, cut) }
   claim if succeeds {
     result.shots.sum(shot => shot.length) <= film.max_shown_frames
   }
@@ -58,7 +59,8 @@ pub fn parse(text: Str, cut: Str? = none) -> Film {
   var parser = Parser { has_edl: cut is not none }
   plain = plain_text(text)
   for line in plain.lines() {
-    invariant parser.is_counted()
+    invariant parser.is_counted() and parser.knows_its_clips()
+    invariant cut is none or (parser.has_edl and parser.shots.is_empty())
 
     parser.line += 1
     parser.add(line.cut('#').0.words().list())
@@ -70,6 +72,20 @@ pub fn parse(text: Str, cut: Str? = none) -> Film {
 spec fn Parser.is_counted(self) -> Bool {
   @shots.sum(shot => shot.length) == @frame_count <= film.max_shown_frames
 }
+
+spec fn Parser.knows_its_clips(self) -> Bool {
+  every name, index in @clip_names { index < @clips.size and @clips[index].name == name }
+}
+
+// The film has the frames of the EDL in `cut`, at its record timecodes, and no others.
+pub spec fn follows_edl(parsed: Film, cut: Str?) -> Bool {
+  text = cut else return parsed.record is none
+  record = parsed.record else return false
+  read_edl(parsed.rate, text) returns lines
+    and agree(parsed.shots, parsed.clips, record.start, lines, lines.size)
+}
+
+pub fn read_edl(rate: Rate, text: Str) -> List<edl.Line> { edl.read(rate, plain_text(text)) }
 
 fn Parser.invalid(self, message: Str) -> Invalid { Invalid { line: @line, message } }
 
@@ -154,6 +170,11 @@ fn Parser.add_frames(edit self, clip: Size?, first: FrameNumber, length: Int) {
 // Returns whether the shot became part of the one before it.
 fn join_or_push(edit shots: List<Shot>, shot: Shot, may_join: Bool) -> Bool {
   claim shots.sum(each => each.length) == (old shots).sum(each => each.length) + shot.length
+  claim every clips: List<Clip>, position: Int, name: Text, number: Int {
+    film.shots_show(shots, clips, position, name, number)
+      == (film.shots_show(old shots, clips, position, name, number)
+        or shot.shows(clips, position, name, number))
+  }
 
   if may_join and edit shots.last() is some(latest) and latest.runs_into(shot) {
     latest.length += shot.length
@@ -245,7 +266,8 @@ fn Parser.frame_number(self, text: Str) -> FrameNumber {
 fn incomplete(message: Str) -> Invalid { Invalid { line: none, message } }
 
 fn Parser.finish(take self, cut: Str?) -> Film {
-  proved require @is_counted()
+  proved require @is_counted(), @knows_its_clips(), cut is none or @shots.is_empty()
+  claim if succeeds { follows_edl(result, cut) }
   claim if succeeds {
     result.shots.sum(shot => shot.length) <= film.max_shown_frames
   }
@@ -258,7 +280,7 @@ fn Parser.finish(take self, cut: Str?) -> Film {
   rate = @rate else fail incomplete("the timeline needs a line like \"rate 24\"")
   pool = @pool else fail incomplete("the timeline needs a line like \"pool 512MB\"")
   var record: Record? = none
-  if cut is some(text) { record = @conform(edl.read(rate, plain_text(text))) }
+  if cut is some(text) { record = @conform(read_edl(rate, text)) }
   if @shots.is_empty() { fail incomplete("the timeline has no shots") }
   if @shots.all(shot => shot.clip is none) { fail incomplete("the film is only black") }
   parsed = Film { rate, pool, drives: @drives, clips: @clips, files: @files, shots: @shots, record }
