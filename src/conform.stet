@@ -23,8 +23,9 @@ fn Parser.conform(edit self, lines: [edl.Line]) -> Record {
   @require_clips(lines)
   var record = Record { start: 0, events: [] }
   for index, line in lines {
-    invariant @is_counted()
+    // The lines so far are all in the shots, and nothing else is.
     invariant agree(@shots, @clips, record.start, lines, index)
+    invariant @is_counted()
 
     if shown_length(lines, index) == 0 { continue }
     if @shots.is_empty() { record.start = line.record_in }

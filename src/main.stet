@@ -72,8 +72,6 @@ proof fn follows_through(cut: Str?, film: Film, plan: Plan) {
   prove every position: Int, name: Text, number: Int {
     rules.shows(film, plan, position, name, number)
       == shots_show(film.shots, film.clips, position, name, number)
-  } by {
-    rules.shows_just_the_shots(film, plan, position, name, number)
   }
 }
 

@@ -59,6 +59,7 @@ pub fn parse(text: Str, cut: Str? = none) -> Film {
   var parser = Parser { has_edl: cut is not none }
   plain = plain_text(text)
   for line in plain.lines() {
+    // Every line keeps the count of frames and the index of clips true.
     invariant parser.is_counted() and parser.knows_its_clips()
     invariant cut is none or (parser.has_edl and parser.shots.is_empty())
 
