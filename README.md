@@ -28,8 +28,8 @@ prints
 With `--plan`, it prints the plan itself as CSV. Each row has a frame's drive, clip and number, and
 the nanoseconds at which its read starts, it's ready, it's first shown, and it's discarded. With no
 file, it reads standard input. It exits with 0 if the film is smooth, 1 if it stalls, 2 if the input
-can't be used (as when it's over 100,000,000 bytes, or one picture is larger than the pool), and 3 if
-output was lost. If its reader closes the pipe early, as `head` does, it ends quietly with 141.
+can't be used (as when a file is over 100,000,000 bytes, or one picture is larger than the pool), and 3
+if output was lost. If its reader closes the pipe early, as `head` does, it ends quietly with 141.
 
 ## The timeline
     rate 24000/1001                   # pictures a second, or 25, or 23.976
@@ -95,13 +95,14 @@ smooth or a larger share is worse. The result is used only if it loses less time
 This is a search by rules of thumb. "Not smooth" means that it found no smooth plan, and not that
 there is none. Every copy that it suggests is needed beside the others, though a different set may be
 smaller. **Spare copies may stay if it finds over 100 `copy` lines, or the shots have over 500,000
-frames.**
+frames, counting black.**
 
 A three-hour film at 24 pictures a second is planned in about 0.3s and 55MB, or under a second if it
 stalls. Weighing the copies takes longer, and uses four cores. For a two-hour film with fifty, it takes
 5 to 30s and up to 330MB, most where the film repeats many frames. Near the limit of 100, it can take
-minutes. The longest film that's accepted, of 25 million frames, takes 7s and 2.7GB as one smooth
-shot, and 100s and 6.8GB as a loop that's too large for the pool and needs a copy.
+minutes. The longest film that's accepted, of 25 million frames, takes 8s and 3.7GB as one smooth
+shot, and 100s and 6.8GB as a loop that's too large for the pool and needs a copy. An EDL of 100MB with
+that many frames takes 11s and 3.9GB if it's smooth.
 
 ## What's proved
 **The plan is checked on every run,** before anything is printed, and a plan that broke a rule would
@@ -109,6 +110,7 @@ stop the program. The check (src/rules.stet) is proved to accept a plan only if:
 - At no instant do its frames take more bytes than the pool has.
 - Every frame of every shot has been read when its picture appears, and is held until that picture
   ends. That includes both frames of a dissolve.
+- No picture has a frame that isn't in a shot there.
 - Each drive does one read at a time, of frames that it has, and no faster than its speed and seek
   time allow.
 - Each frame is read from the last copy that has it.
@@ -116,9 +118,14 @@ stop the program. The check (src/rules.stet) is proved to accept a plan only if:
   time, and each frame is then in the pool for the whole of its slot on the clock.
 
 **The verdict is proved,** from the input to the output (src/main.stet). Once it has accepted its
-command line, the program exits with 0 or 1 only if it has a checked plan for the timeline that it
-read. It exits with 0, and the report's verdict is "Smooth", if every picture of that plan is on time.
-Otherwise it exits with 1, and the verdict is "Not smooth".
+command line, the program exits with 0 or 1 only if it has a checked plan for the timeline and any
+EDL that it read. It exits with 0, and the report's verdict is "Smooth", if every picture of that plan
+is on time. Otherwise it exits with 1, and the verdict is "Not smooth".
+
+**The plan follows the EDL.** At each record timecode, that plan shows exactly the frames of the EDL's
+picture lines there, counting a `C` line that runs on beneath a dissolve (src/main.stet). Reading those
+lines and their clip names from the text (src/edl.stet), and that the film starts and ends with its
+first and last pictures, are only tested.
 
 **The list of stalls is proved** to have each wait once, in order, with its position and its exact
 length, and to add up to the plan's stall time (src/stalls.stet). Printing it as a table, and choosing
@@ -126,29 +133,34 @@ the shot to blame, are only tested.
 
 **The advice is checked on every run.** The program plans the film again with the copies, and reads
 the timeline again with the suggested lines at its end (src/pasting.stet). From that it's proved that
-if the report says "makes it smooth", the timeline with those lines at its end is accepted, and gets
-a checked plan with every picture on time. Its shots, clips, rate, pool and listed drives are
-unchanged. If the report says that some stalls are left, that plan loses that much time, and it's
-less than before. Writing that time in seconds, and the size of the copies, are only tested. This
-leaves out the limit of 100MB, which the timeline must still meet once the lines are added.
+if the report says "makes it smooth", the timeline with those lines at its end is accepted, with the
+same EDL if there is one, and gets a checked plan with every picture on time. Its shots, clips, rate,
+pool and listed drives are unchanged. If the report says that some stalls are left, that plan loses
+that much time, and it's less than before. Writing that time in seconds, and the size of the copies,
+are only tested. This leaves out the limit of 100MB, which the timeline must still meet once the lines
+are added.
 
 **No suggested copy is spare,** if there are at most 100, and at most 500,000 frames in the shots. It's
 proved that the film with all the advice but any one copy gets a plan that loses more time
 (src/advice.stet). Which copies go first, and that an unused new drive goes too, are only tested.
 
-**No timeline is accepted with over 25 million frames** in its shots (src/timeline.stet).
+**No film is accepted with over 25 million frames** in its shots, counting black, whether they're typed
+or come from an EDL (src/timeline.stet).
 
-**The input is read once, with a limit of 100MB,** whether it's a file or standard input
+**At most two inputs are read, each with a limit of 100MB,** whether from a file or standard input
 (src/main.stet). The message for more than that, and that exactly 100MB is accepted, are only tested.
 
 Every proof is about the film as src/timeline.stet reads it, and about runs that finish. None says
 that the program won't panic or run out of memory, or that it accepts a good timeline.
 
 ## What's only tested
-Most of these tests draw small films, with one to four drives, `copy` lines, five rates, and pools
-down to the size of the largest picture (src/samples.tests).
+Most of these tests draw small films, with one to four drives, `copy` lines, black, five rates, and
+pools down to the size of the largest picture (src/samples.tests).
 - That the timeline is read correctly, and that the pool is called too small only if a picture
   doesn't fit.
+- That an EDL is refused for each reason above, and otherwise gets the plan of its shots typed by hand.
+  Its timecodes and event numbers in the report are tested only on EDLs that were made by hand.
+- That black reads nothing, and that the drives read ahead during it.
 - That the plan and the suggested lines always pass their checks, and that the plan never loses more
   time than a player that reads in display order.
 - That the pool is as full before rapid cuts as the drives can make it in the planned order, and that
@@ -161,4 +173,5 @@ down to the size of the largest picture (src/samples.tests).
   on a drive of half its speed, and that doing so changes a plan only if it loses less time.
 - That it finds copies that make a film smooth, if the pool holds two of the largest pictures.
 - The top of the report, the CSV, and exit codes 2, 3 and 141. test/feature_film.py replays the CSV
-  of a one-hour film with code of its own, and slow/three_hours.sh that of a three-hour one.
+  of a one-hour film with code of its own, test/from_edl.sh that of an EDL, and test/three_hours.sh
+  that of a three-hour film. slow/three_hours.sh weighs that film's copies first.
