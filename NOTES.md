@@ -1,11 +1,10 @@
 # Notes
 
 ## Open questions about the spec
-- **Is a timecode of 24 hours or more impossible?** It's accepted, as the report writes such timecodes
-  itself. Timecode doesn't wrap at midnight, so a line whose out is before its in is refused.
-- **Should a numbered line be skipped if its track is neither picture nor sound?** It's refused, since
-  a picture line with a word too few or too many would otherwise be planned as black. A sound track is
-  `NONE`, or begins with `A` and has no `V`.
+- **What if my wait is over before the first picture has been read,** as with `wait 0s`? Rule 2 wins, so
+  playback starts when that picture is ready. The extra time isn't a stall and gets no copies, and the
+  `Pool:` line gives the real start. Counting it as a stall would mean that `wait 0s` is never smooth,
+  unless the film opens on black.
 
 ## Rules that must always hold
 1. The plan never holds more bytes than my pool has, whatever is kept.
@@ -17,13 +16,17 @@
 7. Leaving out any one suggested copy loses me more time, within the limit that README.md gives.
 8. At each record timecode, the plan shows exactly the frames that my EDL shows there.
 9. An EDL gets the same plan as its shots typed by hand.
+10. The report's `Pool:` line is true of the plan that `--plan` prints.
 
 ## Other rules
 - A read takes the frame's size over the drive's speed, and one seek as well unless the drive's
   previous read was the frame just before it in the same file. A drive that pauses keeps its place.
   Each drive reads one frame at a time, and drives don't slow each other down.
-- Playback starts once the pool has been filled, and that wait isn't a stall. That holds for a film
-  that opens on black too.
+- Playback starts once the pool has been filled or my `wait` is over, and the time until then isn't a
+  stall. That holds for a film that opens on black too, so a frame that's late after the black is a stall.
+- The pool has been filled when all the reads that had room at time 0 are done, on every drive.
+- If the planned order would leave the first picture unread when my wait is over, its frames are read
+  first, provided that playback then starts sooner. That's so even if it costs seeks or stalls.
 - Before rapid cuts, the pool is as full as the planner finds that the drives can make it, and an idle
   drive starts early to fill it. Smooth playback comes first, so a busy drive may leave it part full.
   The report gives the figure for each run, which is also low if little of the film is left.
@@ -38,10 +41,12 @@
   slightly larger one.
 - A run of rapid cuts is three or more shots in a row that each last under a second. Black counts.
 - Two dissolves can't overlap, so a picture has at most two frames.
-- Times are whole nanoseconds. A read's time is rounded up, and a picture's due time down. A fraction
-  of a byte makes a frame larger, and a pool or a speed smaller.
+- Times are whole nanoseconds. A read's time and a wait are rounded up, and a picture's due time down.
+  A fraction of a byte makes a frame larger, and a pool or a speed smaller.
 - A line, and any comment on it, ends at LF, CR LF, CR or any other of Unicode's line breaks.
 - Timecode is non-drop. Without an EDL, it starts at zero and shots are numbered from 1.
+- A timecode of 24 hours or more is accepted and doesn't wrap, so a line whose out is before its in is
+  refused.
 - Each copy is a file of its own, so moving to it takes a seek. Where copies overlap, the later line wins.
 - Suggested copies are whole shots, or ten-second pieces of long ones, joined where they touch. They
   go to the listed drive that reads them fastest, which is assumed to have space. If that isn't
@@ -63,6 +68,8 @@
 - Black is never blamed for a stall. Black that dissolves to black is two shots, and `black 0` is refused.
 - An event is a run of lines with one number, and the comments below them. If it has several FROM or TO
   names, a line takes the first below it, or else the last above. A `#` in a reel is `_` too.
+- A numbered line whose track is neither picture nor sound is refused. A sound track is `NONE`, or
+  begins with `A` and has no `V`.
 - An `M2` line is refused if its event has any picture line, whatever its reel and speed.
 - A line of no length that nothing dissolves from shows no picture. So it doesn't start or end the film,
   and its clip needn't be listed.
