@@ -48,7 +48,8 @@ pub data Film {
   clips: List<Clip>,
   files: List<File>,
   shots: List<Shot>,
-  record: Record? = none,  // if the shots came from an EDL
+  record: Record? = none,     // if the shots came from an EDL
+  wait: Nanoseconds? = none,  // the longest that the editor will wait for the pool to fill
 }
 
 // The position just after the shot's last picture.

@@ -577,3 +577,49 @@ test "an EDL that can't be read exits with 2" with scenarios {
     expect run_command("--edl binary easy") == refused("the EDL isn't UTF-8 text")
   })
 }
+
+test "the drives go on filling the pool once the wait is over" with scenarios {
+  input = """
+    rate 25
+    pool 4MB
+    drive usb 50MB/s seek 10ms
+    clip vows 1MB on usb
+    shot vows 0-5
+    wait 60ms
+    """
+  stdout = """
+    drive,clip,frame,start_ns,ready_ns,shown_ns,discard_ns
+    usb,vows,0,0,30000000,60000000,100000000
+    usb,vows,1,30000000,50000000,100000000,140000000
+    usb,vows,2,50000000,70000000,140000000,180000000
+    usb,vows,3,70000000,90000000,180000000,220000000
+    usb,vows,4,100000000,120000000,220000000,260000000
+    usb,vows,5,140000000,160000000,260000000,300000000
+
+    """
+  with_tool(
+    () => expect run_command("--plan", input: input) == CommandResult { exit_code: 0, stdout }
+  )
+}
+
+// The first frame is ready after 30ms, and another every 20ms. Each is 1% of the pool.
+fn vows_after(wait: Str) -> Text {
+  """
+    rate 25
+    pool 200MB
+    wait {wait}
+    drive usb 100MB/s seek 10ms
+    clip vows 2MB on usb
+    shot vows 0-249
+
+    """
+}
+
+test "a second wait, or one that can't be read, is refused with its line" with scenarios {
+  with_tool(() => {
+    expect run_command("", input: vows_after("2s") + "wait 3s\n")
+      == refused("line 7: the wait is given twice")
+    expect run_command("", input: vows_after("2"))
+      == refused(`line 3: expected a time such as 2s, but found "2"`)
+  })
+}

@@ -10,8 +10,8 @@ fn pasted(text: Str, film: Film, found: Advice) -> Text {
 }
 
 // With the suggested lines at its end, and the same EDL, the timeline is accepted and loses just
-// the promised time. It's still the editor's own film, on the same pool, and none of the listed
-// drives has changed.
+// the promised time. It's still the editor's own film, with the same pool and wait, and none of the
+// listed drives has changed.
 pub spec fn keeps_promise(text: Str, cut: Str?, film: Film, found: Advice?) -> Bool {
   promised = found else return true
   timeline.parse(pasted(text, film, promised), cut) returns after
@@ -21,6 +21,7 @@ pub spec fn keeps_promise(text: Str, cut: Str?, film: Film, found: Advice?) -> B
     and after.clips == film.clips
     and after.rate == film.rate
     and after.pool == film.pool
+    and after.wait == film.wait
     and film.drives.is_prefix_of(after.drives)
 }
 

@@ -136,7 +136,8 @@ fn plain_times(film: Film) -> List<Int> {
     }
 
     for read in started {
-      if position == 0 or read.position == position { now = max(now, read.ready) }
+      if position == 0 { now = max(now, min(read.ready, film.wait else read.ready)) }
+      if read.position == position { now = max(now, read.ready) }
     }
 
     times.push(now)

@@ -29,8 +29,9 @@ pub fn simulate(film: Film, footage: Footage, loads: Loads, order: [u32]) -> Pla
   player.reads.reserve(order.size)
   player.start_reads(0)
 
-  // Playback begins when the pool has been filled.
-  var now = player.heads.map(head => head.free_at).max() else panic("a film has a drive")
+  // The first picture is due when the pool has been filled, or the wait is over.
+  filled = player.heads.map(head => head.free_at).max() else panic("a film has a drive")
+  var now = min(filled, film.wait else filled)
   var showings = List<Showing>(), stall_time = 0
   showings.reserve(footage.pictures.size)
   for position, picture in footage.pictures {
@@ -43,7 +44,8 @@ pub fn simulate(film: Film, footage: Footage, loads: Loads, order: [u32]) -> Pla
       showings.push(Showing { time, reads: none })
     }
 
-    stall_time += time - now
+    // Playback begins with the first picture, so that one can't stall it.
+    if position > 0 { stall_time += time - now }
     now = time + picture.duration
 
     loads.each_ending_at(position, load => {

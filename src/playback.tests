@@ -9,8 +9,9 @@ test "no read or picture waits longer than it has to, and no frame lingers" (ske
     == stays.map(stay => (stay.ready, stay.discard))
   expect made.seeks == stays.count(stay => stay.seeks)
 
-  // Playback waits for every read that the empty pool has room for.
+  // Playback waits for every read that the empty pool has room for, or until the wait is over.
   var due = stays.filter(stay => stay.has_room_at == 0).map(stay => stay.ready).max() else 0
+  if film.wait is some(wait) and wait < due { due = wait }
   for position, showing in made.showings {
     for read in samples.reads_of(showing) { due = max(due, stays[read].ready) }
     expect showing.time == due

@@ -49,6 +49,7 @@ pub data Sketch {
   copies: List<Duplicate>,
   spare_pool: Small,    // with none, the largest picture only just fits
   blacks: List<Small>,  // the shots to make black, if they can be
+  wait: Small?,         // from no time at all to 36 pictures
 } where edits.size <= 12 and copies.size <= 6 and blacks.size <= 6
 
 // The film that the sketch stands for, made without the parser.
@@ -92,6 +93,7 @@ pub fn Sketch.film(self) -> Film {
   }
 
   film.pool = largest_picture(film) + @spare_pool * @spare_pool * 500_000
+  if @wait is some(wait) { film.wait = wait * wait * (250_000 / per_second) * 1000 }
   film
 }
 
@@ -114,6 +116,7 @@ pub fn Montage.film(self) -> Film {
 // are.
 pub fn equipment_of(film: Film) -> Text {
   var text = "rate {film.rate.pictures}/{film.rate.seconds}\npool {film.pool}B\n"
+  if film.wait is some(wait) { text.add("wait {wait / 1000}us\n") }
   for drive in film.drives {
     text.add("drive {drive.name} {drive.bytes_per_second}B/s seek {drive.seek / 1000}us\n")
   }

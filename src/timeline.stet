@@ -13,6 +13,7 @@ type Parser {
   line: Int = 0,
   rate: Rate? = none,
   pool: film.ByteCount? = none,
+  wait: film.Nanoseconds? = none,
   drives: List<Drive> = [],
   clips: List<Clip> = [],
   files: List<File> = [],
@@ -31,6 +32,7 @@ data Dissolve { length: Int, line: Int }
 table usage_of(keyword: Str) -> Str? {
   "rate"     => "rate 24"
   "pool"     => "pool 512MB"
+  "wait"     => "wait 2s"
   "drive"    => "drive NAME 90MB/s seek 14ms"
   "clip"     => "clip NAME 6MB on DRIVE"
   "shot"     => "shot CLIP FIRST-LAST"
@@ -102,6 +104,7 @@ fn Parser.add(edit self, words: [Str]) {
     }
     ["rate", rate] => @set_rate(rate)
     ["pool", size] => @set_pool(size)
+    ["wait", time] => @set_wait(time)
     ["drive", name, speed, "seek", seek] => @add_drive(name, speed, seek)
     ["clip", name, size, "on", drive] => @add_clip(name, size, drive)
     ["shot", clip, frames] => @add_shot(clip, frames)
@@ -110,7 +113,7 @@ fn Parser.add(edit self, words: [Str]) {
     ["copy", clip, frames, "to", drive] => @add_copy(clip, frames, drive)
     [keyword, ..] => {
       usage = usage_of(keyword)
-        else fail @expected("rate, pool, drive, clip, shot, black, dissolve or copy", keyword)
+        else fail @expected("rate, pool, wait, drive, clip, shot, black, dissolve or copy", keyword)
       fail @invalid("expected a line like \"{usage}\"")
     }
   }
@@ -124,6 +127,11 @@ fn Parser.set_rate(edit self, text: Str) {
 fn Parser.set_pool(edit self, text: Str) {
   if @pool is not none { fail @invalid("the pool is given twice") }
   @pool = units.parse_size(text, :floor) else fail @expected("a size such as 512MB", text)
+}
+
+fn Parser.set_wait(edit self, text: Str) {
+  if @wait is not none { fail @invalid("the wait is given twice") }
+  @wait = units.parse_time(text) else fail @expected("a time such as 2s", text)
 }
 
 fn Parser.add_drive(edit self, name: Str, speed: Str, seek_time: Str) {
@@ -284,7 +292,17 @@ fn Parser.finish(take self, cut: Str?) -> Film {
   if cut is some(text) { record = @conform(read_edl(rate, text)) }
   if @shots.is_empty() { fail incomplete("the timeline has no shots") }
   if @shots.all(shot => shot.clip is none) { fail incomplete("the film is only black") }
-  parsed = Film { rate, pool, drives: @drives, clips: @clips, files: @files, shots: @shots, record }
+  parsed = Film {
+    rate,
+    pool,
+    drives: @drives,
+    clips: @clips,
+    files: @files,
+    shots: @shots,
+    record,
+    wait: @wait,
+  }
+
   if not parsed.fits_the_clock() {
     fail incomplete("at these sizes and speeds, the film could take over 30 years to play")
   }

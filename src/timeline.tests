@@ -78,10 +78,16 @@ test "a fraction of a byte or a nanosecond is never rounded in the plan's favor"
 }
 
 test after_header {
-  "fade 3"                       => `5: expected rate, pool, drive, clip, shot, black, dissolve or copy, but found "fade"`
+  "fade 3"                       => `5: expected rate, pool, wait, drive, clip, shot, black, dissolve or copy, but found "fade"`
   "shot market"                  => `5: expected a line like "shot CLIP FIRST-LAST"`
   "rate 25"                      => "5: the rate is given twice"
   "pool 2GB"                     => "5: the pool is given twice"
+  "wait 0s\nwait 0s"             => "6: the wait is given twice"
+  "wait 2"                       => `5: expected a time such as 2s, but found "2"`
+  "wait -1s"                     => `5: expected a time such as 2s, but found "-1s"`
+  "wait 9999999999s"             => `5: expected a time such as 2s, but found "9999999999s"`
+  "wait 2 s"                     => `5: expected a line like "wait 2s"`
+  "wait"                         => `5: expected a line like "wait 2s"`
   "drive usb 1GB/s seek 0ms"     => "5: there's already a drive named usb"
   "drive ssd 0MB/s seek 0ms"     => `5: expected a speed such as 90MB/s, but found "0MB/s"`
   "drive ssd 1GB/s seek 3"       => `5: expected a time such as 14ms, but found "3"`
@@ -101,6 +107,13 @@ test after_header {
   "black 9223372036854775807"    => "5: the shots have more than 25,000,000 frames in all"
   "black 5\ndissolve 2\nblack 5" => "0: the film is only black"
   ""                             => "0: the timeline has no shots"
+}
+
+test "a wait may stand anywhere" {
+  shots = "shot market 0-9\ndissolve 4\nblack 3\nblack 3"
+  var lines = "{header}{shots}".lines().map(line => "{line}\n")
+  lines.insert(each(0..=8), "wait 1.5s\n")
+  expect parse(lines.join("")) == Film { ..parse(header + shots), wait: 1_500_000_000 }
 }
 
 test "a dissolve needs two shots that are long enough" {
