@@ -1,6 +1,7 @@
 // These tests run the real main on a simulated machine.
 import server/scenarios { CommandResult, run_command }
 import ./samples { Sketch }
+import ./units
 
 const easy = """
   rate 25
@@ -621,5 +622,126 @@ test "a second wait, or one that can't be read, is refused with its line" with s
       == refused("line 7: the wait is given twice")
     expect run_command("", input: vows_after("2"))
       == refused(`line 3: expected a time such as 2s, but found "2"`)
+  })
+}
+
+test "the report says how far the filling got, if the wait cuts it short" with scenarios {
+  (wait, filled) = each(
+    ("500ms", "to 24% in 500ms"),
+    ("509.999999ms", "to 24% in 510ms"),
+    ("510ms", "to 25% in 510ms"),
+    ("2.009999999s", "to 99% in 2.010s"),
+    ("2.01s", "for 2.010s"),
+    ("9223372036s", "for 2.010s"),
+    ("0s", "to 1% in 30ms"),  // The first picture has to be read.
+  )
+
+  stdout = """
+    Film:   250 pictures in 1 shot, 00:00:10:00 long
+    Reads:  250 frames (500MB) with 1 seek
+    Pool:   200MB, filled {filled} before playback
+
+    Smooth: the film plays without a stall.
+
+    """
+  expect_report(vows_after(wait), 0, stdout)
+}
+
+test "black can start at once, and a frame that's late after it is a stall" with scenarios {
+  input = vows_after("0s").replace("10ms", "50ms").replace("shot", "black 1\nshot")
+  wanted = "Pool:   200MB, filled to 0% in 0ms before playback\n\nNot smooth: 1 stall, 30ms in all."
+  with_tool(() => expect run_command("", input: input).stdout.contains(wanted))
+}
+
+const drums = """
+  rate 25
+  pool 100MB
+  wait 0.5s
+  drive usb 40MB/s seek 20ms
+  drive laptop 1000MB/s seek 1ms
+  clip drums 2MB on usb
+  shot drums 0-99
+
+  """
+
+test "the stalls that a short wait costs are listed, and copies are suggested" with scenarios {
+  stdout = """
+    Film:   100 pictures in 1 shot, 00:00:04:00 long
+    Reads:  100 frames (200MB) with 1 seek
+    Pool:   100MB, filled to 18% in 500ms before playback
+
+    Not smooth: 56 stalls, 560ms in all.
+    from         to           shot  clip   stalls   lost
+    00:00:01:19  00:00:03:24     1  drums      56  560ms
+
+    Copying 1 stretch (200MB) makes it smooth.
+    Add these lines to the timeline:
+      copy drums 0-99 to laptop
+
+    """
+  expect_report(drums, 1, stdout)
+}
+
+test "with the suggested copy, the pool is filled before the wait is over" with scenarios {
+  stdout = """
+    Film:   100 pictures in 1 shot, 00:00:04:00 long
+    Reads:  100 frames (200MB) with 1 seek
+    Pool:   100MB, filled for 101ms before playback
+
+    Smooth: the film plays without a stall.
+
+    """
+  expect_report("{drums}  copy drums 0-99 to laptop\n", 0, stdout)
+}
+
+test "a wait works with an EDL" with scenarios {
+  cut = """
+    TITLE: Vows
+    001  BL       V     C        00:00:00:00 00:00:01:00 01:00:00:00 01:00:01:00
+    001  A001     V     D    025 10:00:00:00 10:00:04:00 01:00:01:00 01:00:05:00
+    """
+  drives = "wait 340000us\nrate 25\npool 90MB\ndrive usb 100MB/s seek 20ms\nclip A001 2MB on usb\n"
+  stdout = """
+    Film:   125 pictures in 2 shots, 00:00:05:00 long
+    Reads:  100 frames (200MB) with 1 seek
+    Pool:   90MB, filled to 35% in 340ms before playback
+
+    Smooth: the film plays without a stall.
+
+    """
+  expect_from_edl(cut, drives, CommandResult { exit_code: 0, stdout })
+}
+
+data PrintedRead { bytes: Int, start: Int, ready: Int, shown: Int }
+
+fn printed_reads(drawn: Film, output: Str) -> List<PrintedRead> {
+  output.lines()[1..].map(row => {
+    cells = row.split(',').list()
+    clip = drawn.clips.first_where(other => other.name == cells[1]) else panic("no such clip")
+    times = cells[3..].map(cell => cell.to_int() else panic("a time is a number"))
+    PrintedRead { bytes: clip.frame_bytes, start: times[0], ready: times[1], shown: times[2] }
+  })
+}
+
+test "the Pool line is true of the CSV" (sketch: Sketch) with scenarios {
+  drawn = sketch.film()
+  opening = drawn.shots.first_where(shot => shot.clip is not none) else panic("it's only black")
+  with_tool(() => {
+    reads = printed_reads(drawn, run_command("--plan", input: sketch.text()).stdout)
+    printed = run_command("", input: sketch.text())
+
+    // Black has no rows, so the CSV can't tell a later start from a stall just after it.
+    start = planner.make(drawn).showings[0].time
+    if opening.start == 0 or printed.exit_code == 0 {
+      expect reads.map(read => read.shown).min() == start + drawn.rate.due(opening.start)
+    }
+
+    // No room is freed until the first picture ends, so any read before then is part of the
+    // filling.
+    is_filled = reads.all(read => read.ready <= start or read.start >= start + drawn.rate.due(1))
+    percent = 100 * reads.filter(read => read.ready <= start).sum(read => read.bytes) / drawn.pool
+    extent = if is_filled { "for" } else { "to {percent}% in" }
+    (pool, time) = (units.size_text(drawn.pool), units.time_text(start))
+    expect printed.stdout.lines()[2] == "Pool:   {pool}, filled {extent} {time} before playback"
   })
 }

@@ -3,6 +3,7 @@ import csv
 import io
 import unicode
 import ./advice { Advice }
+import ./filling
 import ./film { Film }
 import ./plan { Plan }
 import ./rapid_cuts { Run }
@@ -40,9 +41,20 @@ pub fn summary(film: Film, plan: Plan) -> Text {
   """
     Film:   {pictures} in {shots}, {timecode(film.rate, film.length())} long
     Reads:  {frames} ({size_text(bytes)}) with {plan.seeks.with_noun("seek")}
-    Pool:   {size_text(film.pool)}, filled for {time_text(plan.showings[0].time)} before playback
+    {pool_line(film, plan)}
 
     """
+}
+
+fn pool_line(film: Film, plan: Plan) -> Text {
+  extent = if filling.percent_reached(film, plan) is some(percent) {
+    "to {percent}% in"
+  } else {
+    "for"
+  }
+
+  time = time_text(plan.showings[0].time)
+  "Pool:   {size_text(film.pool)}, filled {extent} {time} before playback"
 }
 
 fn rapid_runs(film: Film, runs: [Run]) -> Text {
