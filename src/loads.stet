@@ -58,3 +58,11 @@ pub inline fn Loads.each_ending_at(self, position: Int, visit: fn(u32)) {
 }
 
 pub fn Loads.in_display_order(self) -> List<u32> { List.filled_by(@all.size, index => u32(index)) }
+
+// Moves the first picture's loads to the front, or returns none if they're there. They had room at
+// the start, along with all that they pass, so playback can still follow the order to its end.
+pub fn Loads.with_opening_first(self, order: [u32]) -> List<u32>? {
+  count = @all.partition_point(load => load.first == 0)
+  if order[..count].all(load => load < count) { return none }
+  order.filter(load => load < count) + order.filter(load => load >= count)
+}

@@ -104,6 +104,17 @@ fn schedule(film: Film, expanded: Footage, strategy: Strategy, take chosen: Load
   }
 
   plan = playback.simulate(film, expanded, chosen, order)
+
+  // Working backward takes it that all of the pool is read before the first picture is needed.
+  if film.wait is some(wait)
+      and plan.showings[0].time > wait
+      and chosen.with_opening_first(order) is some(hurried) {
+    other = playback.simulate(film, expanded, chosen, hurried)
+    if other.showings[0].time < plan.showings[0].time {
+      return Draft { strategy, loads: chosen, order: hurried, plan: other }
+    }
+  }
+
   Draft { strategy, loads: chosen, order, plan }
 }
 

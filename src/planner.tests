@@ -68,6 +68,33 @@ test "kept frames give way when prefetching needs their room" {
   expect make(film).stall_time == 0
 }
 
+// Reading the clip straight through saves a seek, but reaches the first picture after 1.02s.
+test "the first picture isn't left behind other reads when the wait is over" {
+  (wait, start) = each(("1.02s", 1020), ("1.019s", 1019), ("500ms", 500), ("0s", 20))
+  shots = "wait {wait}\nshot a 100-199\nshot a 0-99"
+  made = make(on_one_drive("1GB", "100MB/s seek 10ms", shots))
+  expect made.showings[0].time == start * ms and made.stall_time == 0
+}
+
+test "playback starts by the end of the wait, if the drives can read one picture in it" (
+  sketch: Sketch,
+  strategy: Strategy,
+) {
+  var film = sketch.film()
+  var busy = List.filled(film.drives.size, 0)
+  for (clip, number) in Set.of(samples.frames_at(film, 0)) {
+    index = film.files[samples.file_of(film, clip, number)].drive
+    drive = film.drives[index]
+    busy[index] += drive.seek + drive.transfer_time(film.clips[clip].frame_bytes)
+  }
+
+  wait = film.wait else 0
+  film.wait = wait
+  limit = max(wait, busy.max() else panic("a film has a drive"))
+  expect attempt(film, footage.expand(film), strategy).plan.showings[0].time <= limit
+  expect make(film).showings[0].time <= limit
+}
+
 // A passage of up to three shots that's a little larger than the pool. It's shown several times,
 // perhaps with a shot after each showing that's seen just once.
 data Refrain {
