@@ -39,10 +39,18 @@ pub fn make(film: Film) -> Plan {
   (position, bytes) = expanded.largest_picture()
   if bytes > film.pool { fail PoolTooSmall { position, bytes } }
 
-  best = search(film, expanded)
+  best = unhurried(film, expanded) else search(film, expanded)
   if not rules.check(film, best) { panic("the planner made an unsafe plan") }
   proof rules.no_stall_time_means_smooth(film, best)
   best
+}
+
+// The plan that the film would get without its wait, if that fills the pool in time. Searching with
+// the wait could end at another, since it may cut short the drafts that are compared on the way.
+fn unhurried(film: Film, expanded: Footage) -> Plan? {
+  wait = try film.wait
+  plan = search(Film { ..film, wait: none }, expanded)
+  if plan.showings[0].time <= wait { plan } else { none }
 }
 
 // Takes the first smooth plan that a strategy gives, or else the one that loses the least time. If

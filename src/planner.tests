@@ -1,4 +1,5 @@
 import ./samples { ClipName, Montage, Sketch, Small, Tiny, on_one_drive }
+import ./timeline
 
 const ms = 1_000_000
 
@@ -93,6 +94,34 @@ test "playback starts by the end of the wait, if the drives can read one picture
   limit = max(wait, busy.max() else panic("a film has a drive"))
   expect attempt(film, footage.expand(film), strategy).plan.showings[0].time <= limit
   expect make(film).showings[0].time <= limit
+}
+
+fn expect_same_plan_with_wait(film: Film, spare_time: Int) {
+  before = make(Film { ..film, wait: none })
+  expect make(Film { ..film, wait: before.showings[0].time + spare_time }) == before
+}
+
+test "a wait that the filling fits in changes nothing" (montage: Montage, spare: Small) {
+  expect_same_plan_with_wait(montage.film(), spare * ms)
+}
+
+test "a wait that the filling fits in changes nothing, though it would cut a draft short" {
+  text = """
+    rate 25
+    pool 12MB
+    drive fast 100MB/s seek 80ms
+    drive slow 15MB/s seek 80ms
+    clip a 2MB on fast
+    clip b 3MB on slow
+    shot b 34-48
+    shot a 17-18
+    shot b 54-69
+    dissolve 16
+    shot b 31-48
+    dissolve 2
+    shot a 34-84
+    """
+  expect_same_plan_with_wait(timeline.parse(text), 0)
 }
 
 // A passage of up to three shots that's a little larger than the pool. It's shown several times,
@@ -208,7 +237,7 @@ test "keeping more changes a plan only if the film repeats a frame and loses les
   drafts = Strategy.all.map(strategy => attempt(film, expanded, strategy))
   best = drafts.min_by(draft => draft.plan.stall_time) else panic("there's a strategy")
   before = finish(film, expanded, best)
-  after = make(film)
+  after = search(film, expanded)
   has_repeats = expanded.frames.size < film.shots.sum(shot => shot.length)
   expect after == before or (has_repeats and after.stall_time < before.stall_time)
 }
@@ -245,7 +274,7 @@ test "a head start never leaves the runs with less in all, unless it saves time"
   expanded = footage.expand(film)
   drafts = Strategy.all.map(strategy => attempt(film, expanded, strategy).plan)
   before = drafts.min_by(plan => plan.stall_time) else panic("there's a strategy")
-  after = make(film)
+  after = search(film, expanded)
   expect after.stall_time < before.stall_time
     or rapid_cuts.find(film, after).sum(run => run.buffered)
       >= rapid_cuts.find(film, before).sum(run => run.buffered)
