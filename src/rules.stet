@@ -12,6 +12,7 @@ pub spec fn is_safe(film: Film, plan: Plan) -> Bool {
     and obeys_drives(film, plan.reads)
     and supplies_every_shot(film, plan)
     and shows_nothing_else(film, plan)
+    and starts_when_due(film, plan)
     and shows_in_turn(film, plan.showings)
     and states_its_stall_time(film, plan)
 }
@@ -153,6 +154,17 @@ pub proof fn shows_just_the_shots(film: Film, plan: Plan, position: Int, name: S
     == shots_show(film.shots, film.clips, position, name, number)
 }
 
+// Playback begins in the middle of a read only if the wait is over. It begins later than the end of
+// the wait only at the instant that a frame of its first picture is ready.
+spec fn starts_when_due(film: Film, plan: Plan) -> Bool {
+  start = plan.showings.first()?.time else return false
+  if film.wait is some(wait) and start >= wait {
+    return start == wait or any read in reads_shown(plan, 0) { read.ready == start }
+  }
+
+  every read in plan.reads { not (read.start <= start < read.ready) }
+}
+
 // No picture is cut short by the next.
 spec fn shows_in_turn(film: Film, showings: [Showing]) -> Bool {
   every position in 1..showings.size {
@@ -223,6 +235,7 @@ pub fn check(film: Film, plan: Plan) -> Bool {
     and check_drives(film, plan.reads)
     and check_shots(film, plan)
     and check_pictures(film, plan)
+    and check_start(film, plan)
     and check_showings(film, plan.showings)
     and check_stall_time(film, plan)
 }
@@ -454,6 +467,20 @@ fn check_source(film: Film, read: Read, index: Int, position: Size) -> Bool {
   file.clip == shot.clip
     and shot.start <= position < shot.end()
     and read.number == shot.first + position - shot.start
+}
+
+fn check_start(film: Film, plan: Plan) -> Bool {
+  claim if result { starts_when_due(film, plan) }
+
+  first = plan.showings.first() else return false
+  if film.wait is some(wait) and first.time >= wait {
+    if first.time == wait { return true }
+    reads = first.reads else return false
+    if reads[0] >= plan.reads.size or reads[1] >= plan.reads.size { return false }
+    return first.time == max(plan.reads[reads[0]].ready, plan.reads[reads[1]].ready)
+  }
+
+  plan.reads.all(read => read.start > first.time or read.ready <= first.time)
 }
 
 fn check_showings(film: Film, showings: [Showing]) -> Bool {

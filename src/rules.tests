@@ -86,6 +86,14 @@ test "a plan that ignores the copies is accepted only if none has its frames" (s
     == made.reads.all(read => samples.file_of(film, read.file, read.number) == read.file)
 }
 
+test "playback that starts before the wait is over, or needlessly after it, is rejected" {
+  film = on_one_drive("1GB", "50MB/s seek 50ms", "wait 80ms\n{each("", "black 1")}\nshot a 0-9")
+  made = planner.make(film)
+  expect check(film, made)
+  expect not check(Film { ..film, wait: none }, made)
+  expect not check(Film { ..film, wait: each(79_999_999, 80_000_001) }, made)
+}
+
 test "a picture that's cut short by the next is rejected" {
   roomy = on_one_drive("1GB", "50MB/s seek 50ms", "shot a 0-1")
   var changed = planner.make(roomy)
