@@ -36,10 +36,12 @@ fn report_error(exit_code: u8, message: Str) -> u8 {
   io.report(exit_code, "prefetch: {system.unquoted_line(message)}")
 }
 
-// After its overview, the report says "Smooth" if the plan keeps time. Otherwise it says "Not
-// smooth", and ends with advice that's true of the timeline in `text`, with any EDL in `cut`.
+// The report's overview has a true "Pool:" line. After that, it says "Smooth" if the plan keeps
+// time. Otherwise it says "Not smooth", and ends with advice that's true of the timeline in `text`,
+// with any EDL in `cut`.
 spec fn is_truthful(text: Str, cut: Str?, film: Film, plan: Plan, output: [u8]) -> Bool {
   overview = report.overview(film, plan).bytes
+  if not report.words_filling(film, plan, overview) { return false }
   if rules.keeps_time(film, plan.showings) {
     return output == overview + "\nSmooth: the film plays without a stall.\n".bytes
   }

@@ -23,8 +23,27 @@ fn frame_text(film: Film, number: Int) -> Text {
   if film.record is none { "{number}" } else { timecode(film.rate, number) }
 }
 
+// It opens with the summary, whose last line says when playback starts and how full the pool is.
+pub spec fn words_filling(film: Film, plan: Plan, text: [u8]) -> Bool {
+  start = plan.showings.first()?.time else return false
+  reached = filling.percent_reached(film, plan)
+  progress = if reached is some(percent) { "to {percent}% in ".bytes } else { "for ".bytes }
+  line = "\nPool:   ".bytes
+    + size_text(film.pool).bytes
+    + ", filled ".bytes
+    + progress
+    + time_text(start).bytes
+    + " before playback\n".bytes
+  opening = summary(film, plan).bytes
+  filling.is_true(film, plan, reached)
+    and opening.is_prefix_of(text)
+    and appears_at(opening, line, opening.size - line.size)
+}
+
 // The part of the report that comes before its verdict.
 pub fn overview(film: Film, plan: Plan) -> Text {
+  claim words_filling(film, plan, result.bytes)
+
   runs = rapid_cuts.find(film, plan)
   if runs.is_empty() {
     summary(film, plan)

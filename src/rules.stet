@@ -41,7 +41,7 @@ spec fn reads_latest_copies(film: Film, reads: [Read]) -> Bool {
   }
 }
 
-spec fn size_of(film: Film, read: Read) -> Int {
+pub spec fn size_of(film: Film, read: Read) -> Int {
   file = film.files.get(read.file) else return 0
   clip = film.clips.get(file.clip) else return 0
   clip.frame_bytes
