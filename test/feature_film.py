@@ -19,6 +19,7 @@ parser = argparse.ArgumentParser()
 parser.add_argument("hours", type=int, nargs="?", default=1)
 parser.add_argument("--unweighed", action="store_true", help="leave spare copies in the advice")
 parser.add_argument("--edl", action="store_true", help="add black, and give the shots as an EDL")
+parser.add_argument("--wait", action="store_true", help="cut the filling short after 500ms")
 args = parser.parse_args()
 
 rng = random.Random(1)
@@ -29,6 +30,8 @@ clips = {f"c{n}": (rng.randint(1, 4), f"usb{n % 4}") for n in range(400)}  # MB 
 lines = [f"rate {PICTURES}/{SECONDS}", f"pool {POOL}B"]
 lines += [f"drive {name} {speed}MB/s seek {seek}ms" for name, (speed, seek) in drives.items()]
 lines += [f"clip {name} {size}MB on {drive}" for name, (size, drive) in clips.items()]
+if args.wait:
+    lines.append("wait 500ms")
 equipment = list(lines)
 
 Shot = collections.namedtuple("Shot", "clip first length start overlap")  # The clip may be BL.
@@ -137,3 +140,9 @@ for position, clip, frame in showings:
     assert is_there, f"picture {position} lacks frame {frame} of {clip}"
 
 assert len(rows) < len(showings), "no repeat was kept"
+
+if args.wait:
+    assert opening == SECOND // 2, "playback doesn't start when the wait is over"
+    filled = sum(clips[row[1]][0] * MB for row in rows if int(row[4]) <= opening)
+    wanted = f"Pool:   200MB, filled to {filled * 100 // POOL}% in 500ms before playback"
+    assert run(lines, 0).splitlines()[2] == wanted, "the Pool line isn't true of the plan"
