@@ -34,6 +34,7 @@ if output was lost. If its reader closes the pipe early, as `head` does, it ends
 ## The timeline
     rate 24000/1001                   # pictures a second, or 25, or 23.976
     pool 512MB                        # B, kB, MB, GB, TB, KiB, MiB, GiB or TiB
+    wait 2s                           # optional: the longest to spend filling the pool
     drive lacie 90MB/s seek 14ms      # us, ms or s
     drive laptop 900MB/s seek 0.1ms
     clip market 3MB on lacie          # the size of one frame
@@ -52,6 +53,18 @@ Black that cuts to black is one shot, and a film of only black is refused.
 
 A name is one word, and is declared before it's used. Give the slowest timings that your drives
 really have: the verdict is only as good as they are. NOTES.md says how reads are timed.
+
+## Starting sooner
+Playback starts once the pool has been filled. A timeline may have one `wait` line, anywhere, with a time
+like a seek's. If that's over first, counting from time 0 in the CSV, playback starts then and the drives
+go on filling the pool. The report gives the share of the pool that's ready at that instant, rounded down:
+
+    Pool:   200MB, filled to 24% in 500ms before playback
+
+**Playback can't start until the first picture has been read.** If your wait is shorter than that, the
+line gives the real start, so `wait 0s` means "as soon as there's a picture". Starting sooner may cost
+stalls further on, which are listed and get copies as usual. If the filling takes no longer than your
+wait, the plan is the same as without it.
 
 ## Planning from an EDL
     out/prefetch --edl cut.edl drives.timeline
@@ -86,6 +99,8 @@ name. Any clips that the timeline lacks are named in one message.
 6. If it still stalls, it keeps part of any repeated passage that didn't fit (src/keeping.stet).
 7. If it still stalls, it tries copies, and then leaves out any that are spare (src/advice.stet).
 
+Steps 1 to 6 are first done with no wait, and then again if the wait would cut that plan's filling short.
+
 Step 6 chooses the part by this rule. It takes the frames that a drive read again on its way to a stall,
 with no pause between that read and the late one, and keeps each from its previous showing. Whenever
 the kept frames and the picture on the screen take more than a share of the pool, it gives up the
@@ -102,7 +117,9 @@ stalls. Weighing the copies takes longer, and uses four cores. For a two-hour fi
 5 to 30s and up to 330MB, most where the film repeats many frames. Near the limit of 100, it can take
 minutes. The longest film that's accepted, of 25 million frames, takes 8s and 3.7GB as one smooth
 shot, and 100s and 6.8GB as a loop that's too large for the pool and needs a copy. An EDL of 100MB with
-that many frames takes 11s and 3.9GB if it's smooth.
+that many frames takes 11s and 3.9GB if it's smooth. A wait that cuts the filling short makes planning
+take up to twice as long. If the first picture's reads also have to be moved to the front, it can take
+three or four times as long, and half as much memory again.
 
 ## What's proved
 **The plan is checked on every run,** before anything is printed, and a plan that broke a rule would
@@ -114,6 +131,8 @@ stop the program. The check (src/rules.stet) is proved to accept a plan only if:
 - Each drive does one read at a time, of frames that it has, and no faster than its speed and seek
   time allow.
 - Each frame is read from the last copy that has it.
+- Playback starts in the middle of a read only if your wait is over. It starts later than the end of
+  the wait only at the instant that a frame of its first picture is ready.
 - Its stall time is how late its last picture appears. That's none exactly when every picture is on
   time, and each frame is then in the pool for the whole of its slot on the clock.
 
@@ -121,6 +140,11 @@ stop the program. The check (src/rules.stet) is proved to accept a plan only if:
 command line, the program exits with 0 or 1 only if it has a checked plan for the timeline and any
 EDL that it read. It exits with 0, and the report's verdict is "Smooth", if every picture of that plan
 is on time. Otherwise it exits with 1, and the verdict is "Not smooth".
+
+**The `Pool:` line is proved** to be true of that plan (src/filling.stet, src/report.stet). Its time is
+when the first picture appears. It says "filled for" if no read is under way then, and otherwise gives
+the share of the pool that has been read, rounded down. Writing the size and the time in their units,
+and that `--plan` prints that plan's times, are only tested.
 
 **The plan follows the EDL.** At each record timecode, that plan shows exactly the frames of the EDL's
 picture lines there, counting a `C` line that runs on beneath a dissolve (src/main.stet). Reading those
@@ -135,7 +159,7 @@ the shot to blame, are only tested.
 the timeline again with the suggested lines at its end (src/pasting.stet). From that it's proved that
 if the report says "makes it smooth", the timeline with those lines at its end is accepted, with the
 same EDL if there is one, and gets a checked plan with every picture on time. Its shots, clips, rate,
-pool and listed drives are unchanged. If the report says that some stalls are left, that plan loses
+pool, wait and listed drives are unchanged. If the report says that some stalls are left, that plan loses
 that much time, and it's less than before. Writing that time in seconds, and the size of the copies,
 are only tested. This leaves out the limit of 100MB, which the timeline must still meet once the lines
 are added.
@@ -154,12 +178,14 @@ Every proof is about the film as src/timeline.stet reads it, and about runs that
 that the program won't panic or run out of memory, or that it accepts a good timeline.
 
 ## What's only tested
-Most of these tests draw small films, with one to four drives, `copy` lines, black, five rates, and
-pools down to the size of the largest picture (src/samples.tests).
+Most of these tests draw small films, with one to four drives, `copy` lines, black, waits, five rates,
+and pools down to the size of the largest picture (src/samples.tests).
 - That the timeline is read correctly, and that the pool is called too small only if a picture
   doesn't fit.
 - That an EDL is refused for each reason above, and otherwise gets the plan of its shots typed by hand.
   Its timecodes and event numbers in the report are tested only on EDLs that were made by hand.
+- That playback starts no later than the filling ends, and by the end of the wait if the drives can seek
+  and read the first picture's frames in it. That a wait which the filling fits in doesn't change the plan.
 - That black reads nothing, and that the drives read ahead during it.
 - That the plan and the suggested lines always pass their checks, and that the plan never loses more
   time than a player that reads in display order.
@@ -173,5 +199,6 @@ pools down to the size of the largest picture (src/samples.tests).
   on a drive of half its speed, and that doing so changes a plan only if it loses less time.
 - That it finds copies that make a film smooth, if the pool holds two of the largest pictures.
 - The top of the report, the CSV, and exit codes 2, 3 and 141. test/feature_film.py replays the CSV
-  of a one-hour film with code of its own, test/from_edl.sh that of an EDL, and test/three_hours.sh
-  that of a three-hour film. slow/three_hours.sh weighs that film's copies first.
+  of a one-hour film with code of its own, test/from_edl.sh that of an EDL, test/short_wait.sh that of
+  one with a wait, and test/three_hours.sh that of a three-hour film. slow/three_hours.sh weighs that
+  film's copies first.
