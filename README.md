@@ -118,8 +118,8 @@ stalls. Weighing the copies takes longer, and uses four cores. For a two-hour fi
 minutes. The longest film that's accepted, of 25 million frames, takes 8s and 3.7GB as one smooth
 shot, and 100s and 6.8GB as a loop that's too large for the pool and needs a copy. An EDL of 100MB with
 that many frames takes 11s and 3.9GB if it's smooth. A wait that cuts the filling short makes planning
-take up to twice as long. If the first picture's reads also have to be moved to the front, it can take
-three or four times as long, and half as much memory again.
+take up to twice as long, and that EDL then takes 5.1GB. If the first picture's reads also have to be
+moved to the front, planning can take three or four times as long, and 5.8GB for 25 million frames.
 
 ## What's proved
 **The plan is checked on every run,** before anything is printed, and a plan that broke a rule would
