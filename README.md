@@ -122,6 +122,15 @@ take up to twice as long, and that EDL then takes 5.1GB. If the first picture's 
 moved to the front, planning can take three or four times as long, and 5.8GB for 25 million frames.
 
 ## What's proved
+Three limits apply to all of this:
+- The proofs are about the film as the program reads it. Reading the text of a timeline or an EDL is only
+  tested. **A picture line that's mistaken for sound or a comment is skipped,** so the film has black
+  there or is cut short, and may wrongly be called smooth. REVIEWS.md has examples.
+- They're about the figures that the program works out. Printing those as times, sizes, timecodes, tables
+  and the CSV of `--plan` is only tested.
+- They're about runs that finish. None says that the program won't panic or run out of memory, or that it
+  accepts a good timeline.
+
 **The plan is checked on every run,** before anything is printed, and a plan that broke a rule would
 stop the program. The check (src/rules.stet) is proved to accept a plan only if:
 - At no instant do its frames take more bytes than the pool has.
@@ -131,51 +140,44 @@ stop the program. The check (src/rules.stet) is proved to accept a plan only if:
 - Each drive does one read at a time, of frames that it has, and no faster than its speed and seek
   time allow.
 - Each frame is read from the last copy that has it.
-- Playback starts in the middle of a read only if your wait is over. It starts later than the end of
-  the wait only at the instant that a frame of its first picture is ready.
-- Its stall time is how late its last picture appears. That's none exactly when every picture is on
-  time, and each frame is then in the pool for the whole of its slot on the clock.
+- Playback doesn't start while a drive is reading, unless your wait is over.
+- Playback starts by the end of your wait, or else at the instant that its first picture is ready. That
+  it starts as soon as the pool is filled, and that the first picture is read promptly, are only tested.
+- Its stall time is how late its last picture appears. That's zero only if every picture is on time.
 
-**The verdict is proved,** from the input to the output (src/main.stet). Once it has accepted its
-command line, the program exits with 0 or 1 only if it has a checked plan for the timeline and any
-EDL that it read. It exits with 0, and the report's verdict is "Smooth", if every picture of that plan
-is on time. Otherwise it exits with 1, and the verdict is "Not smooth".
+**The verdict is proved** (src/main.stet). Once it has accepted its command line, the program exits with
+0 or 1 only if it has a checked plan for your timeline and any EDL. If every picture of that plan is on
+time, it exits with 0 and the report says "Smooth". Otherwise it exits with 1 and says "Not smooth".
 
-**The `Pool:` line is proved** to be true of that plan (src/filling.stet, src/report.stet). Its time is
-when the first picture appears. It says "filled for" if no read is under way then, and otherwise gives
-the share of the pool that has been read, rounded down. Writing the size and the time in their units,
-and that `--plan` prints that plan's times, are only tested.
+**The `Pool:` line's time and percentage are proved** (src/filling.stet, src/report.stet). The time is
+when the first picture appears. If a drive is reading then, the line gives the share of the pool that has
+been read, rounded down. Otherwise it says "filled for". That the pool is then as full as it can be is
+only tested, as is its filling before rapid cuts.
 
-**The plan follows the EDL.** At each record timecode, that plan shows exactly the frames of the EDL's
-picture lines there, counting a `C` line that runs on beneath a dissolve (src/main.stet). Reading those
-lines and their clip names from the text (src/edl.stet), and that the film starts and ends with its
-first and last pictures, are only tested.
+**The plan follows the EDL.** At each record timecode, it shows exactly the frames of the picture lines
+there, counting a `C` line that runs on beneath a dissolve (src/main.stet). That the film starts and ends
+with the EDL's first and last pictures is only tested.
 
-**The list of stalls is proved** to have each wait once, in order, with its position and its exact
-length, and to add up to the plan's stall time (src/stalls.stet). Printing it as a table, and choosing
-the shot to blame, are only tested.
+**Every stall is found,** once and in order, with its position and its exact length, and they add up to
+the plan's stall time (src/stalls.stet). The report's counts and totals of them, and the shot that it
+blames, are only tested.
 
-**The advice is checked on every run.** The program plans the film again with the copies, and reads
-the timeline again with the suggested lines at its end (src/pasting.stet). From that it's proved that
-if the report says "makes it smooth", the timeline with those lines at its end is accepted, with the
-same EDL if there is one, and gets a checked plan with every picture on time. Its shots, clips, rate,
-pool, wait and listed drives are unchanged. If the report says that some stalls are left, that plan loses
-that much time, and it's less than before. Writing that time in seconds, and the size of the copies,
-are only tested. This leaves out the limit of 100MB, which the timeline must still meet once the lines
-are added.
+**The advice is checked on every run** (src/pasting.stet). From that check, it's proved that the timeline
+is accepted with the suggested lines at its end, and with the same EDL if there is one. Its shots, clips,
+rate, pool, wait and listed drives are unchanged. If the report says "makes it smooth", it then gets a
+checked plan with every picture on time. If the report says that some stalls are left, it loses that
+much time, which is less than before. The size of the copies is only tested, and you must still keep the
+timeline within 100MB.
 
-**No suggested copy is spare,** if there are at most 100, and at most 500,000 frames in the shots. It's
-proved that the film with all the advice but any one copy gets a plan that loses more time
-(src/advice.stet). Which copies go first, and that an unused new drive goes too, are only tested.
+**No suggested copy is spare,** if there are at most 100, and at most 500,000 frames in the shots. Leave
+out any one, and the film gets a plan that loses more time (src/advice.stet). Which spare copies are
+dropped first, and that an unused new drive is dropped too, are only tested.
 
 **No film is accepted with over 25 million frames** in its shots, counting black, whether they're typed
 or come from an EDL (src/timeline.stet).
 
 **At most two inputs are read, each with a limit of 100MB,** whether from a file or standard input
 (src/main.stet). The message for more than that, and that exactly 100MB is accepted, are only tested.
-
-Every proof is about the film as src/timeline.stet reads it, and about runs that finish. None says
-that the program won't panic or run out of memory, or that it accepts a good timeline.
 
 ## What's only tested
 Most of these tests draw small films, with one to four drives, `copy` lines, black, waits, five rates,
