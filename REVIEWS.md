@@ -69,3 +69,48 @@ No real EDL is likely to have this timecode, which is frame 2,000,000,000. The t
 3. **Should the report say when it hasn't left out spare copies?** Over 100 lines or 500,000 frames, it
    doesn't, as README.md says. A two-hour cut was told to copy 33 stretches (42.4GB). With `black 500000`
    at its end, which needs no reads, it was told to copy 82 (66GB), in the same words.
+
+## 2027-01-07, again, at bfb1b8a
+I looked where the review above didn't, and **found no new bug.** The code hasn't changed since, so its two
+bugs stand. I tried these on the built program.
+- The report's tables, for 6,000 drawn films at seven rates, half of them EDLs with `AX` names, wipes and
+  sound. I worked out each row of rapid cuts and of stalls from the CSV, and the size of the copies. All agreed.
+- Whether "Not smooth" misses an easy plan. Of 20,000 drawn films, 4,726 stalled. None of those was smooth
+  with a simple planner of my own, a quarter of the pool or slower drives. A search for the worst case of
+  question 2 above ended at films that lose only 45ms and 65ms with the larger pool.
+- The pool before rapid cuts, in those that were smooth, with no wait and drives 30% faster than their
+  clips. Four were under 85%. The lowest two (27% and 67%) follow a dissolve that the drive can't keep up with.
+- Repeats in a pool that holds the whole film, with and without a wait. No frame was read twice.
+- 40,000 timelines with extreme rates, sizes, speeds, seeks, waits and frame numbers. None panicked.
+- Two-hour films with a wait and 25 to 96 copies to weigh, some with many repeats (at most about 30s).
+  Also 180,000 stills, a time-lapse, four cameras intercut, 1,000 drives and 10,000 `copy` lines (under 2s each).
+- Split edits, invisible characters in an EDL's clip names, and swapped, repeated or missing arguments.
+
+### For the owner to decide
+4. **Should two clips whose names become the same be refused?** `take 1.mov` and `take_1.mov` are taken for
+   one clip, without a word, as are two files of one name in different folders. The EDL ticket's rule for
+   names asks for this, but it can call a film smooth that isn't. With `rate 25`, `pool 200MB`,
+   `drive usb 20MB/s seek 10ms` and `clip take_1.mov 2MB on usb`, this reads 100 frames and is "Smooth".
+   With its second clip renamed, it reads 200 and has 35 stalls, of 2.090s in all.
+
+       001  AX  V  C  00:00:00:00 00:00:04:00 01:00:00:00 01:00:04:00
+       * FROM CLIP NAME: take 1.mov
+       002  AX  V  C  00:00:00:00 00:00:04:00 01:00:04:00 01:00:08:00
+       * FROM CLIP NAME: take_1.mov
+
+5. **Is it all right to be told to copy 14 times what's needed?** README.md says only that "a different set
+   may be smaller". For this one-hour take, on a drive that's 2% too slow, the advice is
+   `copy a 3750-89999 to laptop` (211.3GB). That's one line, so none is spare. But 24 copies of 250 frames,
+   one every 3,750 from frame 3500, make it smooth with 14.7GB.
+
+       rate 25
+       pool 200MB
+       drive usb 60MB/s seek 15ms
+       drive laptop 900MB/s seek 0.1ms
+       clip a 2.45MB on usb
+       shot a 0-89999
+
+6. **Should a clip's name be allowed a direction mark,** such as the invisible U+200E? If an EDL's name has
+   one, the program says that the timeline lacks `x\xe2\x80\x8ey.mov`. Listing that spelling gets the same
+   message, and listing the real name gets "a name can't have a control character". So the EDL has to be
+   edited, and neither message says so.
