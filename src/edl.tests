@@ -45,6 +45,65 @@ test "sound is skipped, whatever is wrong with it, and so are other lines" {
   expect outcome("M2\n1 a V C {first}\n{others}\n{sound}\n3 b V C {next}") == "a b"
 }
 
+// What an email, a word processor or a careless hand may add to a line.
+table Stray       | text: Str {
+  space           | " "
+  tab             | "\t"
+  no_break_space  | "\u{a0}"
+  byte_order_mark | "\u{feff}"
+  direction_mark  | "\u{200e}"
+  reply_mark      | ">"
+  quotation_mark  | "\""
+  comma           | ","
+  sound           | " A "
+  place           | " Abuja "
+  no_track        | " NONE "
+  speed_change    | " M2 "
+  frame_code_mode | " FCM: "
+}
+
+// A place is either end of one of the line's eight words.
+type Place = Int where 0 <= it < 16
+type Strays = List<(Place, Stray)> where it.size <= 4
+
+fn expect_read_or_refused(track: Str, strays: [(Place, Stray)]) {
+  var line = ""
+  for index, word in "2 b {track} C {next}".words().list() {
+    for (place, stray) in strays {
+      if place == 2 * index { line.add(stray.text) }
+    }
+
+    line.add(word)
+    for (place, stray) in strays {
+      if place == 2 * index + 1 { line.add(stray.text) }
+    }
+
+    line.add(" ")
+  }
+
+  lines = read(pal, "1 a V C {first}\n{line}") catch e {
+    expect e.line == 2
+    return
+  }
+
+  expect lines.map(found => (Int(found.record_in), Int(found.length)))
+    == [(90_000, 25), (90_025, 25)]
+}
+
+test "a picture line is read or refused, whatever has strayed into it" (
+  opening: Stray?,
+  after_reel: Stray?,
+  others: Strays,
+) {
+  var strays = List<(Place, Stray)>()
+  if opening is some(stray) { strays.push((0, stray)) }
+  if after_reel is some(stray) { strays.push((3, stray)) }
+  for track in ["V", "AA/V", "v", "AA/v"] { expect_read_or_refused(track, strays + others) }
+
+  // B means picture only as a word of its own, so nothing may touch it.
+  expect_read_or_refused("B", strays + others.filter(((place, _)) => place / 2 != 2))
+}
+
 test "AX takes its event's FROM name on a cut, and its TO name on a dissolve" {
   names = "*TO CLIP NAME:  wedding feast #2.mov \n* FROM CLIP NAME: BL"
   expect outcome("1 AX V C {first}\n1 AX V D 012 {next}\n{names}") == "BL wedding_feast__2.mov"
