@@ -17,6 +17,7 @@
 8. At each record timecode, the plan shows exactly the frames that my EDL shows there.
 9. An EDL gets the same plan as its shots typed by hand.
 10. The report's `Pool:` line is true of the plan that `--plan` prints.
+11. Every picture line of my EDL is planned, or the EDL is refused.
 
 ## Other rules
 - A read takes the frame's size over the drive's speed, and one seek as well unless the drive's
@@ -70,6 +71,8 @@
   names, a line takes the first below it, or else the last above. A `#` in a reel is `_` too.
 - A numbered line whose track is neither picture nor sound is refused. A sound track is `NONE`, or
   begins with `A` and has no `V`.
+- In a line that begins with neither a digit nor `*`, any four numbers joined by `:` or `;` count as a
+  timecode, even if they touch other text, such as a comma or a quotation mark.
 - An `M2` line is refused if its event has any picture line, whatever its reel and speed.
 - A line of no length that nothing dissolves from shows no picture. So it doesn't start or end the film,
   and its clip needn't be listed.

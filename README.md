@@ -84,11 +84,16 @@ takes the shots from a CMX 3600 EDL, and the rest from a timeline that has none.
   no length that continues the previous shot's frames is part of that shot.
 - The report gives record timecodes and event numbers, and its `copy` lines give source timecodes.
   The CSV keeps frame numbers.
+- Spaces, no-break spaces and byte order marks at the start of a line are ignored.
 
 It exits with 2, and names the EDL's line, for a malformed picture line, an impossible or drop-frame
 timecode, a key, an `M2` speed change, source and record lengths that differ, picture lines that
 overlap, a dissolve that outlasts its line or doesn't start where its `C` line ends, or `AX` with no
 name. Any clips that the timeline lacks are named in one message.
+
+It also refuses a line that may be a damaged picture line:
+- A sound line whose track, or any later word, is `B` or has a `V` or `v`, as when a reel is `CAM A`.
+- A line that begins with neither a digit nor `*`, and has four or more timecodes, even impossible ones.
 
 ## How it plans
 1. It keeps a frame for its next showing if everything in between fits in the pool (src/loads.stet).
@@ -124,8 +129,7 @@ moved to the front, planning can take three or four times as long, and 5.8GB for
 ## What's proved
 Three limits apply to all of this:
 - The proofs are about the film as the program reads it. Reading the text of a timeline or an EDL is only
-  tested. **A picture line that's mistaken for sound or a comment is skipped,** so the film has black
-  there or is cut short, and may wrongly be called smooth. REVIEWS.md has examples.
+  tested, and that includes telling a picture line from sound or a comment.
 - They're about the figures that the program works out. Printing those as times, sizes, timecodes, tables
   and the CSV of `--plan` is only tested.
 - They're about runs that finish. None says that the program won't panic or run out of memory, or that it
@@ -186,6 +190,7 @@ and pools down to the size of the largest picture (src/samples.tests).
   doesn't fit.
 - That an EDL is refused for each reason above, and otherwise gets the plan of its shots typed by hand.
   Its timecodes and event numbers in the report are tested only on EDLs that were made by hand.
+- That a picture line with stray characters or words in it is read or refused, and not skipped.
 - That playback starts no later than the filling ends, and by the end of the wait if the drives can seek
   and read the first picture's frames in it. That a wait which the filling fits in doesn't change the plan.
 - That black reads nothing, and that the drives read ahead during it.

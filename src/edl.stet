@@ -51,11 +51,21 @@ pub fn read(rate: Rate, text: Str) -> List<Line> {
   var reader = Reader { rate }
   for line in text.split('\n') {
     reader.line += 1
-    reader.add(line.trim())
+    reader.add(without_indent(line))
   }
 
   reader.finish_event()
   take reader.pictures
+}
+
+// An email may indent a line with no-break spaces, and joining two files leaves a byte order mark.
+fn without_indent(line: Str) -> Str {
+  var rest = line.trim_start()
+  while (rest.strip_prefix("\u{a0}") else rest.strip_prefix("\u{feff}")) is some(after) {
+    rest = after.trim_start()
+  }
+
+  rest
 }
 
 fn Reader.invalid(self, message: Str) -> Invalid { Invalid { line: @line, message } }
@@ -64,17 +74,37 @@ fn Reader.add(edit self, line: Str) {
   first_word = line.words().first() else return
   if first_word[0].is_digit() {
     @add_numbered(line.words().list())
-  } else if first_word == "M2" {
-    @event.speed_change = @event.speed_change else @line
-  } else if line.strip_prefix("FCM:") is some(mode) {
-    if mode.trim().starts_with("DROP") { fail @invalid(drop_frame) }
   } else if line.strip_prefix("*") is some(comment) {
     if comment.trim().strip_prefix("FROM CLIP NAME:") is some(name) {
       @event.from_names.push(Name { line: @line, clip: as_word(name) })
     } else if comment.trim().strip_prefix("TO CLIP NAME:") is some(name) {
       @event.to_names.push(Name { line: @line, clip: as_word(name) })
     }
+  } else if count_timecodes(line) >= 4 {
+    fail @invalid("a line with four timecodes must begin with its event number")
+  } else if first_word == "M2" {
+    @event.speed_change = @event.speed_change else @line
+  } else if line.strip_prefix("FCM:") is some(mode) {
+    if mode.trim().starts_with("DROP") { fail @invalid(drop_frame) }
   }
+}
+
+const timecode_bytes = ascii_set("0123456789:;")
+
+// Counts drop-frame and impossible ones too, and those that touch other text, such as a quote mark.
+fn count_timecodes(line: Str) -> Int {
+  var count = 0, rest = line
+  while rest.find_in(timecode_bytes) is some(start) {
+    end = rest.skip(start, timecode_bytes)
+    if looks_like_timecode(rest[start..end].trim_chars(ascii_set(":;"))) { count += 1 }
+    rest = rest[end..]
+  }
+
+  count
+}
+
+fn looks_like_timecode(text: Str) -> Bool {
+  text.count(":") + text.count(";") == 3 and text.split_in(ascii_set(":;")).all(is_number)
 }
 
 // A name as a timeline can spell it: one word, with nothing that would begin a comment.
@@ -95,7 +125,13 @@ fn Reader.add_numbered(edit self, words: [Str]) {
   if track != "NONE" and not track.starts_with("A") {
     fail @invalid("expected a track such as V or A, but found \"{track}\"")
   }
+
+  if words[2..].first_where(may_mean_picture) is some(word) {
+    fail @invalid("the track \"{track}\" is sound, but \"{word}\" may mean picture")
+  }
 }
+
+fn may_mean_picture(word: Str) -> Bool { word == "B" or word.has('V') or word.has('v') }
 
 fn Reader.malformed(self) -> Invalid {
   @invalid("expected an event number, a reel, a track, a transition and four timecodes")

@@ -45,6 +45,38 @@ test "sound is skipped, whatever is wrong with it, and so are other lines" {
   expect outcome("M2\n1 a V C {first}\n{others}\n{sound}\n3 b V C {next}") == "a b"
 }
 
+test "a sound line is refused if its track or a later word may mean picture" {
+  (track, word) = (each("A", "A2", "Abuja", "NONE"), each("V", "v", "B", "AA/V", "voice"))
+  refusal = "1: the track \"{track}\" is sound, but \"{word}\" may mean picture"
+  expect outcome("1 a {track} {word} C {first}") == refusal
+  expect outcome("1 a {track} C {first} {word}") == refusal
+  expect outcome("1 a AA/v C {first}")
+    == `1: the track "AA/v" is sound, but "AA/v" may mean picture`
+}
+
+test "a sound line may have any reel, and a B within a word" {
+  expect outcome("1 {each("V", "B", "vows")} A C {first} {each("", "b", "BL")}") == ""
+}
+
+test "no-break spaces and byte order marks are ignored at the start of any line" {
+  indent = each("\u{a0}", "\u{feff}", " \u{feff}\t\u{a0}\u{a0} \u{feff} ")
+  expect outcome("{indent}\n{indent}1 AX V C {first}\n{indent}* FROM CLIP NAME: a") == "a"
+  expect outcome("{indent}* 1 a V C {first}\n{indent}1 a A C {first}") == ""
+  expect outcome("1 a V C {first}\n{indent}M2") == "2: an M2 speed change isn't supported"
+  expect outcome("{indent}FCM: DROP FRAME") == "1: {drop_frame}"
+}
+
+test "a line with neither a number nor a * is refused if it has four timecodes" {
+  opening = each("> 1 a V C ", "TITLE:", "M2 ", "FCM: ", "\u{200e}")
+  time = each("01:00:00:00", "01:00:00;00", "1;0;0;0", "99:99:99:99", "99999999999999999999:0:0:0")
+  spaced = time + each(" ", "\u{a0}", ",", "; ")
+  expect outcome(opening + spaced.repeat(3) + "1:00:00 1:00::00 1:00:00:00:00 a:b:c:d") == ""
+  for count in [4, 5] {
+    expect outcome(opening + spaced.repeat(count))
+      == "1: a line with four timecodes must begin with its event number"
+  }
+}
+
 // What an email, a word processor or a careless hand may add to a line.
 table Stray       | text: Str {
   space           | " "
