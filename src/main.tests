@@ -623,6 +623,41 @@ test "a picture line is planned after a no-break space or a byte order mark" wit
   expect_from_edl(cut, two_cameras, CommandResult { exit_code: 1, stdout })
 }
 
+const slow_drive = "rate 25\npool 200MB\ndrive usb 20MB/s seek 10ms\n"
+
+test "two clips whose names become the same aren't taken for one" with scenarios {
+  cut = """
+    001  AX  V  C  00:00:00:00 00:00:04:00 01:00:00:00 01:00:04:00
+    * FROM CLIP NAME: take 1.mov
+    002  AX  V  C  00:00:00:00 00:00:04:00 01:00:04:00 01:00:08:00
+    * FROM CLIP NAME: take_1.mov
+    """
+  expected =
+    refused(`EDL line 3: "take 1.mov" and "take_1.mov" would become one clip, so rename one`)
+  expect_from_edl(cut, "{slow_drive}clip take_1.mov 2MB on usb", expected)
+}
+
+test "neither the spaces around a name nor a sound's name make a second clip" with scenarios {
+  cut = """
+    001  AX  V  C  00:00:00:00 00:00:04:00 01:00:00:00 01:00:04:00
+    * FROM CLIP NAME: take 1.mov
+    002  AX  V  C  00:00:00:00 00:00:04:00 01:00:04:00 01:00:08:00
+    * FROM CLIP NAME:  take 1.mov \u{20}
+    003  AX  A  C  00:00:00:00 00:00:08:00 01:00:00:00 01:00:08:00
+    * FROM CLIP NAME: take_1.mov
+    """
+  stdout = """
+    Film:   200 pictures in 2 shots, 00:00:08:00 long
+    Reads:  100 frames (200MB) with 1 seek
+    Pool:   200MB, filled for 10.010s before playback
+
+    Smooth: the film plays without a stall.
+
+    """
+  drives = "{slow_drive}clip take_1.mov 2MB on usb"
+  expect_from_edl(cut, drives, CommandResult { exit_code: 0, stdout })
+}
+
 test "an EDL that can't be read exits with 2" with scenarios {
   with_tool(() => {
     expect run_command("--edl x easy") == refused(`"x": no such file or folder`)
