@@ -8,7 +8,8 @@ pub data Invalid { line: Int, message: Text }
 pub data Line {
   number: Int,  // of the line in the file
   event: Text,
-  clip: Text?,  // none for black
+  spelling: Text,  // its reel or its AX name, as the EDL writes it
+  clip: Text?,     // what the timeline calls that, or none for black
   source_in: FrameNumber,
   record_in: FrameNumber,
   length: FrameNumber,
@@ -31,6 +32,16 @@ pub spec fn shows(lines: [Line], count: Int, time: Int, name: Str, number: Int) 
   any index in 0..count { line_shows(lines, index, time, name, number) }
 }
 
+// Two lines show frames of one clip only if they spell its name alike.
+spec fn keeps_clips_apart(lines: [Line]) -> Bool {
+  every one: Int, other: Int, name: Text, times: (Int, Int), numbers: (Int, Int) {
+    if line_shows(lines, one, times.0, name, numbers.0)
+        and line_shows(lines, other, times.1, name, numbers.1) {
+      lines[one].spelling == lines[other].spelling
+    }
+  }
+}
+
 type Reader { rate: Rate, line: Int = 0, pictures: List<Line> = [], event: Event = Event {} }
 
 // The comments that complete an event's lines come after them.
@@ -42,12 +53,14 @@ data Event {
   speed_change: Int? = none,  // the line of its first M2
 }
 
-data Name { line: Int, clip: Text }
+data Name { line: Int, spelling: Text }
 
 const drop_frame = "drop-frame timecode isn't supported"
 
 // The lines of `text` end with LF.
 pub fn read(rate: Rate, text: Str) -> List<Line> {
+  claim if succeeds { keeps_clips_apart(result) }
+
   var reader = Reader { rate }
   for line in text.split('\n') {
     reader.line += 1
@@ -76,9 +89,9 @@ fn Reader.add(edit self, line: Str) {
     @add_numbered(line.words().list())
   } else if line.strip_prefix("*") is some(comment) {
     if comment.trim().strip_prefix("FROM CLIP NAME:") is some(name) {
-      @event.from_names.push(Name { line: @line, clip: as_word(name) })
+      @event.from_names.push(Name { line: @line, spelling: name.trim() })
     } else if comment.trim().strip_prefix("TO CLIP NAME:") is some(name) {
-      @event.to_names.push(Name { line: @line, clip: as_word(name) })
+      @event.to_names.push(Name { line: @line, spelling: name.trim() })
     }
   } else if count_timecodes(line) >= 4 {
     fail @invalid("a line with four timecodes must begin with its event number")
@@ -108,9 +121,7 @@ fn looks_like_timecode(text: Str) -> Bool {
 }
 
 // A name as a timeline can spell it: one word, with nothing that would begin a comment.
-fn as_word(name: Str) -> Text {
-  name.trim().replace(" ", "_").replace("\t", "_").replace("#", "_")
-}
+fn as_word(name: Str) -> Text { name.replace(" ", "_").replace("\t", "_").replace("#", "_") }
 
 fn Reader.add_numbered(edit self, words: [Str]) {
   if words[0] != @event.number {
@@ -166,6 +177,7 @@ fn Reader.add_picture(edit self, words: [Str]) {
   @pictures.push(Line {
     number: @line,
     event: words[0],
+    spelling: words[1],
     clip,
     source_in,
     record_in,
@@ -213,7 +225,9 @@ fn Reader.timecode(self, text: Str) -> FrameNumber {
 
 fn Reader.finish_event(edit self) {
   for edit picture in @pictures[@event.first_picture..] {
-    if picture.clip == "AX" { picture.clip = @event.name_for(picture) }
+    if picture.spelling != "AX" { continue }
+    picture.spelling = @event.name_for(picture)
+    picture.clip = as_word(picture.spelling)
   }
 
   if @event.speed_change is some(line) and @pictures.size > @event.first_picture {
@@ -226,8 +240,8 @@ fn Event.name_for(self, picture: Line) -> Text {
   is_cut = picture.dissolve is none
   names = if is_cut { @from_names[..] } else { @to_names[..] }
   below = names.partition_point(name => name.line < picture.number)
-  if (names.get(below) else names.last()) is some(name) and not name.clip.is_empty() {
-    return name.clip
+  if (names.get(below) else names.last()) is some(name) and not name.spelling.is_empty() {
+    return name.spelling
   }
 
   side = if is_cut { "FROM" } else { "TO" }

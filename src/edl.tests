@@ -17,6 +17,7 @@ test "a picture line is read in frames" {
     Line {
       number: 2,
       event: "07",
+      spelling: "BL",
       clip: none,
       source_in: 900_000,
       record_in: 90_000,
@@ -26,6 +27,7 @@ test "a picture line is read in frames" {
     Line {
       number: 3,
       event: "07",
+      spelling: "A001",
       clip: "A001",
       source_in: 1_260_000,
       record_in: 90_025,
