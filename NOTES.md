@@ -18,6 +18,7 @@
 9. An EDL gets the same plan as its shots typed by hand.
 10. The report's `Pool:` line is true of the plan that `--plan` prints.
 11. Every picture line of my EDL is planned, or the EDL is refused.
+12. Clips whose names my EDL writes differently never share a frame.
 
 ## Other rules
 - A read takes the frame's size over the drive's speed, and one seek as well unless the drive's

@@ -80,6 +80,10 @@ takes the shots from a CMX 3600 EDL, and the rest from a timeline that has none.
   to the last. Timecode is non-drop, and 00:00:00:00 is a clip's frame 0.
 - The reel names the clip. Reel `AX` takes its event's FROM name on a `C` line, and otherwise its TO
   name, with `_` for each space or `#`. Reel `BL` is black, and so is a gap in record time.
+- An EDL is refused if differently written names would become one clip, as `take 1.mov` and `take_1.mov`
+  would. Only lines that show frames count, and spaces around a name aren't part of it. **Two files with
+  the very same name can't be told apart,** even in different folders. They're planned as one clip, and
+  the film may wrongly be called smooth, so rename one.
 - During a dissolve, or a wipe such as `W001 012`, the event's `C` line runs on beneath. A `C` line of
   no length that continues the previous shot's frames is part of that shot.
 - The report gives record timecodes and event numbers, and its `copy` lines give source timecodes.
@@ -161,6 +165,10 @@ only tested, as is its filling before rapid cuts.
 **The plan follows the EDL.** At each record timecode, it shows exactly the frames of the picture lines
 there, counting a `C` line that runs on beneath a dissolve (src/main.stet). That the film starts and ends
 with the EDL's first and last pictures is only tested.
+
+**Differently written names never share a frame.** In an EDL that's accepted, two picture lines show
+frames of one clip only if they spell its name alike (src/edl.stet). Finding an `AX` line's name, and
+that an EDL with no such clash isn't refused for one, are only tested.
 
 **Every stall is found,** once and in order, with its position and its exact length, and they add up to
 the plan's stall time (src/stalls.stet). The report's counts and totals of them, and the shot that it

@@ -1,11 +1,6 @@
 // Turns an EDL's picture lines into shots, which editors call conforming it.
 part of timeline
 
-// How long the line stays on the screen. A C line runs on beneath the dissolve that follows it.
-fn shown_length(lines: [edl.Line], index: Size) -> Int {
-  lines[index].length + (lines.get(index + 1)?.dissolve else 0)
-}
-
 // At each record timecode, the shots show just the frames that the first `count` lines do.
 pub spec fn agree(shots: [Shot], clips: [Clip], start: Int, lines: [edl.Line], count: Int) -> Bool {
   every position: Int, name: Text, number: Int {
@@ -27,7 +22,7 @@ fn Parser.conform(edit self, lines: [edl.Line]) -> Record {
     invariant agree(@shots, @clips, record.start, lines, index)
     invariant @is_counted()
 
-    if shown_length(lines, index) == 0 { continue }
+    if edl.shown_length(lines, index) == 0 { continue }
     if @shots.is_empty() { record.start = line.record_in }
     @add_line(lines, index, record.start)
     record.events.grow_to(@shots.size, line.event)
@@ -56,7 +51,7 @@ fn Parser.add_line(edit self, lines: [edl.Line], index: Size, origin: FrameNumbe
     @add_piece(line, Shot { clip: none, first: 0, length: start - end, start: end })
   }
 
-  length = shown_length(lines, index)
+  length = edl.shown_length(lines, index)
   shot = match line.clip {
     some(name) => Shot { clip: @clip_named(name), first: line.source_in, length, start }
     none => Shot { clip: none, first: 0, length, start }
@@ -78,7 +73,7 @@ fn Parser.require_clips(self, lines: [edl.Line]) {
   var missing = Set<Text>()
   for index, line in lines {
     name = line.clip else continue
-    if shown_length(lines, index) > 0 and not @clip_names.has(name) { missing.add(name) }
+    if edl.shown_length(lines, index) > 0 and not @clip_names.has(name) { missing.add(name) }
   }
 
   if missing.is_empty() { return }

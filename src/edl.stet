@@ -18,6 +18,11 @@ pub data Line {
 
 pub fn Line.record_out(self) -> Int { @record_in + @length }
 
+// How long the line stays on the screen. A C line runs on beneath the dissolve that follows it.
+pub fn shown_length(lines: [Line], index: Size) -> Int {
+  lines[index].length + (lines.get(index + 1)?.dissolve else 0)
+}
+
 // Whether the line at `index` shows that frame of the named clip at that record timecode. It lasts
 // until its out, and then until the end of any dissolve on the next line.
 pub spec fn line_shows(lines: [Line], index: Int, time: Int, name: Str, number: Int) -> Bool {
@@ -68,7 +73,31 @@ pub fn read(rate: Rate, text: Str) -> List<Line> {
   }
 
   reader.finish_event()
+  require_distinct_clips(reader.pictures)
   take reader.pictures
+}
+
+// If two clips were taken for one, the frames of the second might never be read.
+fn require_distinct_clips(lines: [Line]) {
+  claim if succeeds { keeps_clips_apart(lines) }
+
+  var spellings = Map<Text, Text>()
+  for index, line in lines {
+    // Each line so far that shows frames has the one spelling that's kept for its clip.
+    invariant every done in 0..index {
+      if lines[done].clip is some(name) and shown_length(lines, done) > 0 {
+        spellings.get(name) == lines[done].spelling
+      }
+    }
+
+    clip = line.clip else continue
+    if shown_length(lines, index) == 0 { continue }
+    earlier = spellings.get_or_insert(clip, line.spelling)
+    if earlier != line.spelling {
+      names = "\"{earlier}\" and \"{line.spelling}\""
+      fail Invalid { line: line.number, message: "{names} would become one clip, so rename one" }
+    }
+  }
 }
 
 // An email may indent a line with no-break spaces, and joining two files leaves a byte order mark.

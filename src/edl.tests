@@ -151,6 +151,27 @@ test "a name that belongs to sound isn't taken for the picture's" {
   expect outcome("1 AX A C {first}\n* FROM CLIP NAME: vows\n1 AX V C {first}") == "vows"
 }
 
+test "reels and AX names that would become one clip are refused where the second is first used" {
+  (one, other) = (each("a#1", "AX"), each("a_1", "AX"))
+  text = """
+    1 {one} V C {first}
+    * FROM CLIP NAME: a#1
+    2 A#1 V C {between}
+    2 {other} V D 012 {next}
+    * TO CLIP NAME: a_1
+    3 a_1 V C 00:00:00:00 00:00:01:00 01:00:02:00 01:00:03:00
+    """
+  expect outcome(text) == `4: "a#1" and "a_1" would become one clip, so rename one`
+}
+
+test "a spelling counts only if its line shows frames" {
+  expect outcome("1 a#1 V C {first}\n2 a_1 V C {between}") == "a_1 a_1"
+  expect outcome("1 a#1 V C {between}\n1 a_1 V D 000 {next}") == "a_1 a_1"
+  expect outcome("1 a#1 V C {first}\n* FROM CLIP NAME: a 1\n* TO CLIP NAME: a_1") == "a_1"
+  expect outcome("1 a#1 V C {between}\n1 a_1 V D 001 {next}")
+    == `2: "a#1" and "a_1" would become one clip, so rename one`
+}
+
 test "AX is refused without its name" {
   no_from = `reel AX needs a "* FROM CLIP NAME:" line`
   comment = each("", "* FROM CLIP NAME: ", "* TO CLIP NAME: a", "2 AX A C\n* FROM CLIP NAME: a")
