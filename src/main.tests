@@ -658,6 +658,26 @@ test "neither the spaces around a name nor a sound's name make a second clip" wi
   expect_from_edl(cut, drives, CommandResult { exit_code: 0, stdout })
 }
 
+test "a clip whose name has a direction mark can be listed" with scenarios {
+  cut = """
+    001  AX  V  C  00:00:00:00 00:00:04:00 01:00:00:00 01:00:04:00
+    * FROM CLIP NAME: x\u{200e}y.mov
+    """
+  stdout = """
+    Film:   100 pictures in 1 shot, 00:00:04:00 long
+    Reads:  100 frames (200MB) with 1 seek
+    Pool:   200MB, filled for 10.010s before playback
+
+    Smooth: the film plays without a stall.
+
+    """
+  expect_from_edl(cut, slow_drive, refused("the timeline lacks 1 clip that the EDL shows: x_y.mov"))
+  expect_from_edl(cut, "{slow_drive}clip x_y.mov 2MB on usb", CommandResult {
+    exit_code: 0,
+    stdout,
+  })
+}
+
 test "an EDL that can't be read exits with 2" with scenarios {
   with_tool(() => {
     expect run_command("--edl x easy") == refused(`"x": no such file or folder`)
