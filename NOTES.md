@@ -19,6 +19,7 @@
 10. The report's `Pool:` line is true of the plan that `--plan` prints.
 11. Every picture line of my EDL is planned, or the EDL is refused.
 12. Clips whose names my EDL writes differently never share a frame.
+13. If I'm told that the timeline lacks a clip, listing it as spelled there supplies it.
 
 ## Other rules
 - A read takes the frame's size over the drive's speed, and one seek as well unless the drive's
@@ -69,7 +70,9 @@
   years.
 - Black is never blamed for a stall. Black that dissolves to black is two shots, and `black 0` is refused.
 - An event is a run of lines with one number, and the comments below them. If it has several FROM or TO
-  names, a line takes the first below it, or else the last above. A `#` in a reel is `_` too.
+  names, a line takes the first below it, or else the last above.
+- Only spaces and tabs are dropped from around an `AX` name. A no-break space is part of a name, wherever
+  it stands, since a timeline's name can have one.
 - A numbered line whose track is neither picture nor sound is refused. A sound track is `NONE`, or
   begins with `A` and has no `V`.
 - In a line that begins with neither a digit nor `*`, any four numbers joined by `:` or `;` count as a

@@ -79,7 +79,9 @@ takes the shots from a CMX 3600 EDL, and the rest from a timeline that has none.
 - Track `B`, or any with a `V`, is picture, and sound is skipped. The film runs from the first picture
   to the last. Timecode is non-drop, and 00:00:00:00 is a clip's frame 0.
 - The reel names the clip. Reel `AX` takes its event's FROM name on a `C` line, and otherwise its TO
-  name, with `_` for each space or `#`. Reel `BL` is black, and so is a gap in record time.
+  name. Reel `BL` is black, and so is a gap in record time.
+- In a reel or an `AX` name, each character that a timeline's name can't have becomes one `_`: a space,
+  a `#`, a control character or an invisible direction mark.
 - An EDL is refused if differently written names would become one clip, as `take 1.mov` and `take_1.mov`
   would. Only lines that show frames count, and spaces around a name aren't part of it. **Two files with
   the very same name can't be told apart,** even in different folders. They're planned as one clip, and
@@ -199,6 +201,8 @@ and pools down to the size of the largest picture (src/samples.tests).
 - That an EDL is refused for each reason above, and otherwise gets the plan of its shots typed by hand.
   Its timecodes and event numbers in the report are tested only on EDLs that were made by hand.
 - That a picture line with stray characters or words in it is read or refused, and not skipped.
+- That a clip which the timeline lacks can be listed as the message spells it. test/clip_names.py tries
+  every character.
 - That playback starts no later than the filling ends, and by the end of the wait if the drives can seek
   and read the first picture's frames in it. That a wait which the filling fits in doesn't change the plan.
 - That black reads nothing, and that the drives read ahead during it.

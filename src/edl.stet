@@ -149,8 +149,15 @@ fn looks_like_timecode(text: Str) -> Bool {
   text.count(":") + text.count(";") == 3 and text.split_in(ascii_set(":;")).all(is_number)
 }
 
-// A name as a timeline can spell it: one word, with nothing that would begin a comment.
-fn as_word(name: Str) -> Text { name.replace(" ", "_").replace("\t", "_").replace("#", "_") }
+// A name as a timeline can spell it: one printable word, with nothing that would begin a comment.
+fn as_word(name: Str) -> Text {
+  var word = ""
+  for char in name.chars {
+    word.push_char(if char is ' ' | '#' or char.is_unsafe_to_print() { '_' } else { char })
+  }
+
+  word
+}
 
 fn Reader.add_numbered(edit self, words: [Str]) {
   if words[0] != @event.number {

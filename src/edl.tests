@@ -144,6 +144,15 @@ test "AX takes its event's FROM name on a cut, and its TO name on a dissolve" {
   expect outcome("1 tape#1 V C {first}\n1 BL V D 012 {next}\n{names}") == "tape_1 (black)"
 }
 
+test "each character that a timeline's name can't have becomes one _" {
+  name = "Ì\u{200e}\u{0}\u{9f}\u{a0}\u{200b}\u{202e}"
+  text = "1 {each("AX", name[..])} V C {first}\n* FROM CLIP NAME: {name}\n"
+  clip = "Ì___\u{a0}\u{200b}_"
+  expect outcome(text) == clip
+  expect outcome("{text}2 {clip} V C {next}")
+    == "3: \"{name}\" and \"{clip}\" would become one clip, so rename one"
+}
+
 test "a name that belongs to sound isn't taken for the picture's" {
   picture = "1 AX V C {first}\n* FROM CLIP NAME: vows\n"
   sound = "{each(1, 2)} AX A C {first}\n* FROM CLIP NAME: song\n"
