@@ -678,6 +678,46 @@ test "a clip whose name has a direction mark can be listed" with scenarios {
   })
 }
 
+const two_clips = """
+  rate 25
+  pool 20MB
+  drive usb 100MB/s seek 10ms
+  clip a 1MB on usb
+  clip b 1MB on usb
+
+  """
+
+// Frame 2,000,000,000 is 22222:13:20:00.
+fn dissolve_from(reel: Str, source: Str) -> Text {
+  """
+    001 {reel} V C {source} {source} 01:00:00:00 01:00:00:00
+    001 b V D 025 00:00:00:00 00:00:01:00 01:00:00:00 01:00:01:00
+    """
+}
+
+test "a clip that runs past the last frame number beneath a dissolve is refused" with scenarios {
+  cut = dissolve_from("a", each("22222:13:19:02", "22222:13:20:00"))
+  expected = refused("EDL line 1: this clip runs past frame 2,000,000,000 beneath the dissolve")
+  expect_from_edl(cut, two_clips, expected)
+}
+
+test "a clip may end on the last frame number beneath a dissolve, and be copied" with scenarios {
+  with_tool(() => {
+    scenarios.write_file("cut.edl", dissolve_from("a", "22222:13:19:01"))
+    planned = run_command("--plan --edl cut.edl", input: two_clips)
+    expect planned.exit_code == 0 and planned.stdout.contains("\nusb,a,2000000000,")
+    advised = run_command("--edl cut.edl", input: two_clips.replace("100MB/s", "1MB/s"))
+    expect advised.stdout.contains("  copy a 22222:13:19:01-22222:13:20:00 to ssd\n")
+  })
+}
+
+test "black has no last frame number to run past" with scenarios {
+  with_tool(() => {
+    scenarios.write_file("cut.edl", dissolve_from("BL", "22222:13:20:00"))
+    expect run_command("--edl cut.edl", input: two_clips).exit_code == 0
+  })
+}
+
 test "an EDL that can't be read exits with 2" with scenarios {
   with_tool(() => {
     expect run_command("--edl x easy") == refused(`"x": no such file or folder`)
