@@ -1,5 +1,5 @@
 // Reads the picture lines of a CMX 3600 edit decision list. README.md describes the format.
-import ./film { FrameNumber, Rate }
+import ./film { FrameNumber, Rate, max_frames }
 import ./units
 
 pub data Invalid { line: Int, message: Text }
@@ -47,6 +47,13 @@ spec fn keeps_clips_apart(lines: [Line]) -> Bool {
   }
 }
 
+// No line shows a frame past the last number, even beneath a dissolve.
+spec fn stays_in_range(lines: [Line]) -> Bool {
+  every index: Int, time: Int, name: Text, number: Int {
+    if line_shows(lines, index, time, name, number) { number <= max_frames }
+  }
+}
+
 type Reader { rate: Rate, line: Int = 0, pictures: List<Line> = [], event: Event = Event {} }
 
 // The comments that complete an event's lines come after them.
@@ -65,6 +72,7 @@ const drop_frame = "drop-frame timecode isn't supported"
 // The lines of `text` end with LF.
 pub fn read(rate: Rate, text: Str) -> List<Line> {
   claim if succeeds { keeps_clips_apart(result) }
+  claim if succeeds { stays_in_range(result) }
 
   var reader = Reader { rate }
   for line in text.split('\n') {
