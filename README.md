@@ -94,8 +94,9 @@ takes the shots from a CMX 3600 EDL, and the rest from a timeline that has none.
 
 It exits with 2, and names the EDL's line, for a malformed picture line, an impossible or drop-frame
 timecode, a key, an `M2` speed change, source and record lengths that differ, picture lines that
-overlap, a dissolve that outlasts its line or doesn't start where its `C` line ends, or `AX` with no
-name. Any clips that the timeline lacks are named in one message.
+overlap, a dissolve that outlasts its line or doesn't start where its `C` line ends, a clip that runs
+past frame 2,000,000,000 beneath a dissolve, or `AX` with no name. Any clips that the timeline lacks are
+named in one message.
 
 It also refuses a line that may be a damaged picture line:
 - A sound line whose track, or any later word, is `B` or has a `V` or `v`, as when a reel is `CAM A`.
@@ -188,7 +189,8 @@ out any one, and the film gets a plan that loses more time (src/advice.stet). Wh
 dropped first, and that an unused new drive is dropped too, are only tested.
 
 **No film is accepted with over 25 million frames** in its shots, counting black, whether they're typed
-or come from an EDL (src/timeline.stet).
+or come from an EDL (src/timeline.stet). Nor is an EDL that shows a frame whose number is over two
+billion, even beneath a dissolve (src/edl.stet).
 
 **At most two inputs are read, each with a limit of 100MB,** whether from a file or standard input
 (src/main.stet). The message for more than that, and that exactly 100MB is accepted, are only tested.

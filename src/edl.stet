@@ -82,6 +82,7 @@ pub fn read(rate: Rate, text: Str) -> List<Line> {
 
   reader.finish_event()
   require_distinct_clips(reader.pictures)
+  require_frames_in_range(reader.pictures)
   take reader.pictures
 }
 
@@ -104,6 +105,18 @@ fn require_distinct_clips(lines: [Line]) {
     if earlier != line.spelling {
       names = "\"{earlier}\" and \"{line.spelling}\""
       fail Invalid { line: line.number, message: "{names} would become one clip, so rename one" }
+    }
+  }
+}
+
+// A line's own timecodes are in range, but it may run on past its out.
+fn require_frames_in_range(lines: [Line]) {
+  claim if succeeds { stays_in_range(lines) }
+
+  for index, line in lines {
+    if line.clip is not none and line.source_in + shown_length(lines, index) - 1 > max_frames {
+      message = "this clip runs past frame {max_frames.with_commas()} beneath the dissolve"
+      fail Invalid { line: line.number, message }
     }
   }
 }
