@@ -45,6 +45,15 @@ test "input that can't be used exits with 2" with scenarios {
   })
 }
 
+test "a refusal repeats only 60 characters of a word, counted before any escaping" with scenarios {
+  (ten, printed) = each(("abcdefghié", "abcdefghié"), ("abcdefghi\u{0}", `abcdefghi\x00`))
+  (rest, mark) = each(("", ""), ("z", "..."))
+  with_tool(() => {
+    expect run_command("", input: "rate 25\npool {ten.repeat(6)}{rest}\n")
+      == refused("line 2: expected a size such as 512MB, but found \"{printed.repeat(6)}{mark}\"")
+  })
+}
+
 // A frame takes 20ms to transfer and 40ms to show, so the second seek makes its frame 30ms late.
 const one_stall = """
   rate 25

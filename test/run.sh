@@ -56,6 +56,12 @@ dd if=/dev/null of=movie bs=1000000 seek=2000 2> /dev/null
 expect_too_large "$PROGRAM" movie
 expect_too_large "$PROGRAM" < movie
 
+# A file of zero bytes is one long word, and only its start is quoted.
+head -c 100000000 /dev/zero > zeros
+expect_exit 2 "$PROGRAM" zeros
+[ "$(wc -c < err)" -lt 400 ] || { echo "the refusal has $(wc -c < err) bytes"; exit 1; }
+expect_text err '\x00..."'
+
 # Input that never ends.
 expect_too_large "$PROGRAM" /dev/zero
 expect_too_large sh -c 'yes | "$PROGRAM" --plan'
