@@ -81,3 +81,5 @@
 - A line of no length that nothing dissolves from shows no picture. So it doesn't start or end the film,
   and its clip needn't be listed.
 - With an EDL, a timeline is refused for any `shot`, `black` or `dissolve` line.
+- The 60 characters that a refusal repeats are Unicode code points, counted before any escaping. So two
+  long spellings of one clip may look alike in their refusal.

@@ -30,6 +30,8 @@ the nanoseconds at which its read starts, it's ready, it's first shown, and it's
 file, it reads standard input. It exits with 0 if the film is smooth, 1 if it stalls, 2 if the input
 can't be used (as when a file is over 100,000,000 bytes, or one picture is larger than the pool), and 3
 if output was lost. If its reader closes the pipe early, as `head` does, it ends quietly with 141.
+Where a refusal repeats a word or name of over 60 characters, it gives the first 60 and then `...`. Only
+the clips that the timeline lacks for an EDL are named whole, so that you can paste them.
 
 ## The timeline
     rate 24000/1001                   # pictures a second, or 25, or 23.976
@@ -205,6 +207,7 @@ and pools down to the size of the largest picture (src/samples.tests).
 - That a picture line with stray characters or words in it is read or refused, and not skipped.
 - That a clip which the timeline lacks can be listed as the message spells it. test/clip_names.py tries
   every character.
+- That a refusal shortens a long word, wherever it stands in a line.
 - That playback starts no later than the filling ends, and by the end of the wait if the drives can seek
   and read the first picture's frames in it. That a wait which the filling fits in doesn't change the plan.
 - That black reads nothing, and that the drives read ahead during it.

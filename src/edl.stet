@@ -1,5 +1,6 @@
 // Reads the picture lines of a CMX 3600 edit decision list. README.md describes the format.
 import ./film { FrameNumber, Rate, max_frames }
+import ./quoting { excerpt }
 import ./units
 
 pub data Invalid { line: Int, message: Text }
@@ -103,7 +104,7 @@ fn require_distinct_clips(lines: [Line]) {
     if shown_length(lines, index) == 0 { continue }
     earlier = spellings.get_or_insert(clip, line.spelling)
     if earlier != line.spelling {
-      names = "\"{earlier}\" and \"{line.spelling}\""
+      names = "\"{excerpt(earlier)}\" and \"{excerpt(line.spelling)}\""
       fail Invalid { line: line.number, message: "{names} would become one clip, so rename one" }
     }
   }
@@ -191,11 +192,13 @@ fn Reader.add_numbered(edit self, words: [Str]) {
 
   // This may be a picture line whose columns have slipped, and skipping it would leave black.
   if track != "NONE" and not track.starts_with("A") {
-    fail @invalid("expected a track such as V or A, but found \"{track}\"")
+    fail @invalid("expected a track such as V or A, but found \"{excerpt(track)}\"")
   }
 
   if words[2..].first_where(may_mean_picture) is some(word) {
-    fail @invalid("the track \"{track}\" is sound, but \"{word}\" may mean picture")
+    fail @invalid(
+      "the track \"{excerpt(track)}\" is sound, but \"{excerpt(word)}\" may mean picture"
+    )
   }
 }
 
@@ -270,14 +273,18 @@ fn Reader.transition(self, words: [Str]) -> Size? {
 // Returns the first frame and the length, from an in and an out.
 fn Reader.span(self, from: Str, to: Str) -> (FrameNumber, FrameNumber) {
   (first, end) = (@timecode(from), @timecode(to))
-  if end < first { fail @invalid("the out {to} is before the in {from}") }
+  if end < first {
+    fail @invalid("the out {excerpt(to)} is before the in {excerpt(from)}")
+  }
+
   (first, end - first)
 }
 
 fn Reader.timecode(self, text: Str) -> FrameNumber {
   if text.has(';') { fail @invalid(drop_frame) }
-  units.parse_timecode(@rate, text)
-    else fail @invalid("\"{text}\" isn't a timecode at {@rate.nominal()} pictures a second")
+  units.parse_timecode(@rate, text) else fail @invalid(
+    "\"{excerpt(text)}\" isn't a timecode at {@rate.nominal()} pictures a second"
+  )
 }
 
 fn Reader.finish_event(edit self) {

@@ -3,6 +3,7 @@ part conform
 
 import ./edl
 import ./film { Clip, Drive, File, Film, FrameNumber, Rate, Record, Shot, max_frames }
+import ./quoting { excerpt }
 import ./units
 
 // `line` is none if the problem is with the timeline as a whole.
@@ -93,7 +94,7 @@ pub fn read_edl(rate: Rate, text: Str) -> List<edl.Line> { edl.read(rate, plain_
 fn Parser.invalid(self, message: Str) -> Invalid { Invalid { line: @line, message } }
 
 fn Parser.expected(self, wanted: Str, found: Str) -> Invalid {
-  @invalid("expected {wanted}, but found \"{found}\"")
+  @invalid("expected {wanted}, but found \"{excerpt(found)}\"")
 }
 
 fn Parser.add(edit self, words: [Str]) {
@@ -136,7 +137,10 @@ fn Parser.set_wait(edit self, text: Str) {
 
 fn Parser.add_drive(edit self, name: Str, speed: Str, seek_time: Str) {
   @require_printable(name)
-  if @drive_names.has(name) { fail @invalid("there's already a drive named {name}") }
+  if @drive_names.has(name) {
+    fail @invalid("there's already a drive named {excerpt(name)}")
+  }
+
   bytes_per_second = units.parse_speed(speed) else fail @expected("a speed such as 90MB/s", speed)
   seek = units.parse_time(seek_time) else fail @expected("a time such as 14ms", seek_time)
   @drive_names[name] = @drives.size
@@ -145,7 +149,10 @@ fn Parser.add_drive(edit self, name: Str, speed: Str, seek_time: Str) {
 
 fn Parser.add_clip(edit self, name: Str, size: Str, drive: Str) {
   @require_printable(name)
-  if @clip_names.has(name) { fail @invalid("there's already a clip named {name}") }
+  if @clip_names.has(name) {
+    fail @invalid("there's already a clip named {excerpt(name)}")
+  }
+
   frame_bytes = units.parse_size(size, :ceiling) else fail @expected("a size such as 6MB", size)
   @files.push(File { clip: @clips.size, drive: @drive_named(drive), first: 0, last: max_frames })
   @clip_names[name] = @clips.size
@@ -242,18 +249,18 @@ fn Parser.require_printable(self, name: Str) {
 }
 
 fn Parser.drive_named(self, name: Str) -> Size {
-  @drive_names.get(name) else fail @invalid("no drive named {name} is listed above")
+  @drive_names.get(name) else fail @invalid("no drive named {excerpt(name)} is listed above")
 }
 
 fn Parser.clip_named(self, name: Str) -> Size {
-  @clip_names.get(name) else fail @invalid("no clip named {name} is listed above")
+  @clip_names.get(name) else fail @invalid("no clip named {excerpt(name)} is listed above")
 }
 
 fn Parser.frame_range(self, text: Str) -> (FrameNumber, FrameNumber) {
   (from, some(to)) = text.cut('-') else fail @expected("frames such as 100-147", text)
   first = @frame_number(from)
   last = @frame_number(to)
-  if last < first { fail @invalid("the frames {text} run backward") }
+  if last < first { fail @invalid("the frames {excerpt(text)} run backward") }
   (first, last)
 }
 
@@ -263,7 +270,7 @@ fn Parser.timecode_range(self, text: Str) -> (FrameNumber, FrameNumber) {
   (from, some(to)) = text.cut('-') else fail malformed
   first = units.parse_timecode(rate, from) else fail malformed
   last = units.parse_timecode(rate, to) else fail malformed
-  if last < first { fail @invalid("the frames {text} run backward") }
+  if last < first { fail @invalid("the frames {excerpt(text)} run backward") }
   (first, last)
 }
 
