@@ -66,7 +66,9 @@ data Event {
   speed_change: Int? = none,  // the line of its first M2
 }
 
-data Name { line: Int, spelling: Text }
+data Name { line: Int, spelling: Text, clip: Text }
+
+fn Name.new(line: Int, spelling: Str) -> Name { Name { line, spelling, clip: as_word(spelling) } }
 
 const drop_frame = "drop-frame timecode isn't supported"
 
@@ -140,9 +142,9 @@ fn Reader.add(edit self, line: Str) {
     @add_numbered(line.words().list())
   } else if line.strip_prefix("*") is some(comment) {
     if comment.trim().strip_prefix("FROM CLIP NAME:") is some(name) {
-      @event.from_names.push(Name { line: @line, spelling: name.trim() })
+      @event.from_names.push(Name(@line, name.trim()))
     } else if comment.trim().strip_prefix("TO CLIP NAME:") is some(name) {
-      @event.to_names.push(Name { line: @line, spelling: name.trim() })
+      @event.to_names.push(Name(@line, name.trim()))
     }
   } else if count_timecodes(line) >= 4 {
     fail @invalid("a line with four timecodes must begin with its event number")
@@ -290,8 +292,9 @@ fn Reader.timecode(self, text: Str) -> FrameNumber {
 fn Reader.finish_event(edit self) {
   for edit picture in @pictures[@event.first_picture..] {
     if picture.spelling != "AX" { continue }
-    picture.spelling = @event.name_for(picture)
-    picture.clip = as_word(picture.spelling)
+    name = @event.name_for(picture)
+    picture.spelling = name.spelling
+    picture.clip = name.clip
   }
 
   if @event.speed_change is some(line) and @pictures.size > @event.first_picture {
@@ -300,12 +303,12 @@ fn Reader.finish_event(edit self) {
 }
 
 // The event's sound lines may have names of their own, so a line takes the first that's below it.
-fn Event.name_for(self, picture: Line) -> Text {
+fn Event.name_for(self, picture: Line) -> Name {
   is_cut = picture.dissolve is none
   names = if is_cut { @from_names[..] } else { @to_names[..] }
   below = names.partition_point(name => name.line < picture.number)
   if (names.get(below) else names.last()) is some(name) and not name.spelling.is_empty() {
-    return name.spelling
+    return name
   }
 
   side = if is_cut { "FROM" } else { "TO" }
