@@ -1,10 +1,10 @@
 # Notes
 
 ## Open questions about the spec
-- **What if my wait is over before the first picture has been read,** as with `wait 0s`? Rule 2 wins, so
-  playback starts when that picture is ready. The extra time isn't a stall and gets no copies, and the
-  `Pool:` line gives the real start. Counting it as a stall would mean that `wait 0s` is never smooth,
-  unless the film opens on black.
+- **Should a picture line that's damaged twice over be refused too?** An email may put `>` before a line
+  and also wrap it, so that neither half has four timecodes. Or reel `CAM A` may have a lower-case track
+  `b`. These are taken for a note and for sound, and skipped, since the owner asked that all other input
+  keep its answers. Refusing any such line with one timecode would also refuse notes such as `SPLIT:`.
 
 ## Rules that must always hold
 1. The plan never holds more bytes than my pool has, whatever is kept.
@@ -27,6 +27,8 @@
   Each drive reads one frame at a time, and drives don't slow each other down.
 - Playback starts once the pool has been filled or my `wait` is over, and the time until then isn't a
   stall. That holds for a film that opens on black too, so a frame that's late after the black is a stall.
+- If my wait ends before the first picture is read, playback starts when it's ready. That's no stall and
+  gets no copies. The owner has accepted this.
 - The pool has been filled when all the reads that had room at time 0 are done, on every drive.
 - If the planned order would leave the first picture unread when my wait is over, its frames are read
   first, provided that playback then starts sooner. That's so even if it costs seeks or stalls.
@@ -40,8 +42,8 @@
 - A frame is kept for a repeat if all that comes between fits in the pool. If the film would stall,
   part of a passage that doesn't fit is kept too, by the rule in README.md, but only if that loses less
   time. It never changes the plan of a film that's smooth without it, or that repeats no frame.
-- "Not smooth" may miss a smooth plan. In rare cases a film that's smooth with one pool stalls with a
-  slightly larger one.
+- "Not smooth" may miss a smooth plan. In rare cases even a far larger pool, or a longer wait, stalls
+  where a smaller one didn't. The owner has accepted this.
 - A run of rapid cuts is three or more shots in a row that each last under a second. Black counts.
 - Two dissolves can't overlap, so a picture has at most two frames.
 - Times are whole nanoseconds. A read's time and a wait are rounded up, and a picture's due time down.
@@ -60,6 +62,8 @@
   left out one at a time, the one with the most bytes first, or the later on a tie, and all are then
   weighed again. The rest keep their ranges, drives and order, and the editor's own are never touched.
   The "Copying" sentence is about the lines that stay, and a new drive goes if none of them uses it.
+- The report doesn't say when spare copies may have stayed, and a long shot on a slightly slow drive may
+  be told to copy many times what's needed. The owner has accepted both.
 - Copies go only to a faster drive, even where moving one side of a dissolve to an idle one would do.
 - A new drive is offered for any gain over the listed ones, however small.
 - Suggested lines go below any `copy` lines that are already there, and the report then says so.

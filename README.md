@@ -104,6 +104,8 @@ It also refuses a line that may be a damaged picture line:
 - A sound line whose track, or any later word, is `B` or has a `V` or `v`, as when a reel is `CAM A`.
 - A line that begins with neither a digit nor `*`, and has four or more timecodes, even impossible ones.
 
+Any other sound line or note is skipped, and so is a picture line that's too damaged to have either sign.
+
 ## How it plans
 1. It keeps a frame for its next showing if everything in between fits in the pool (src/loads.stet).
 2. It runs the film backward to order the reads, in groups of neighboring frames (src/backward.stet).
@@ -122,9 +124,10 @@ frame that's needed last. The share starts at an eighth, and grows by eighths un
 smooth or a larger share is worse. The result is used only if it loses less time than keeping no part.
 
 This is a search by rules of thumb. "Not smooth" means that it found no smooth plan, and not that
-there is none. Every copy that it suggests is needed beside the others, though a different set may be
-smaller. **Spare copies may stay if it finds over 100 `copy` lines, or the shots have over 500,000
-frames, counting black.**
+there is none. In rare cases even a far larger pool, or a longer wait, stalls where a smaller one didn't.
+Every copy that it suggests is needed beside the others, though a different set may be smaller, by many
+times for a long shot on a slightly slow drive. **Spare copies may stay if it finds over 100 `copy`
+lines, or the shots have over 500,000 frames, counting black.** The report doesn't say when that's so.
 
 A three-hour film at 24 pictures a second is planned in about 0.3s and 55MB, or under a second if it
 stalls. Weighing the copies takes longer, and uses four cores. For a two-hour film with fifty, it takes

@@ -1,5 +1,8 @@
 # Reviews
 
+Both bugs below have since been fixed, and the owner has settled all six questions. README.md and
+NOTES.md give today's rules.
+
 ## 2027-01-07, at e8f2241
 I tried these on the built program, and found only the two bugs below.
 - 12,000 drawn films with waits, dissolves, black, copies and up to four drives. I replayed each CSV
