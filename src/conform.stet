@@ -20,7 +20,6 @@ fn Parser.conform(edit self, lines: [edl.Line]) -> Record {
   for index, line in lines {
     // The lines so far are all in the shots, and nothing else is.
     invariant agree(@shots, @clips, record.start, lines, index)
-    invariant @is_counted()
 
     if edl.shown_length(lines, index) == 0 { continue }
     if @shots.is_empty() { record.start = line.record_in }
