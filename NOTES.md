@@ -1,11 +1,5 @@
 # Notes
 
-## Open questions about the spec
-- **Should a picture line that's damaged twice over be refused too?** An email may put `>` before a line
-  and also wrap it, so that neither half has four timecodes. Or reel `CAM A` may have a lower-case track
-  `b`. These are taken for a note and for sound, and skipped, since the owner asked that all other input
-  keep its answers. Refusing any such line with one timecode would also refuse notes such as `SPLIT:`.
-
 ## Rules that must always hold
 1. The plan never holds more bytes than my pool has, whatever is kept.
 2. No frame is shown before it has been read, or discarded before its showing is over.
@@ -17,7 +11,8 @@
 8. At each record timecode, the plan shows exactly the frames that my EDL shows there.
 9. An EDL gets the same plan as its shots typed by hand.
 10. The report's `Pool:` line is true of the plan that `--plan` prints.
-11. Every picture line of my EDL is planned, or the EDL is refused.
+11. Every picture line of my EDL is planned, or the EDL is refused, within the limit that README.md
+    gives for a line that's too damaged to recognize.
 12. Clips whose names my EDL writes differently never share a frame.
 13. If I'm told that the timeline lacks a clip, listing it as spelled there supplies it.
 

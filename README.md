@@ -104,7 +104,8 @@ It also refuses a line that may be a damaged picture line:
 - A sound line whose track, or any later word, is `B` or has a `V` or `v`, as when a reel is `CAM A`.
 - A line that begins with neither a digit nor `*`, and has four or more timecodes, even impossible ones.
 
-Any other sound line or note is skipped, and so is a picture line that's too damaged to have either sign.
+Any other sound line or note is skipped. **So is a picture line that's too damaged to have either sign.**
+It plays as black if it's between others, and the film may then wrongly be called smooth.
 
 ## How it plans
 1. It keeps a frame for its next showing if everything in between fits in the pool (src/loads.stet).
