@@ -901,3 +901,148 @@ test "the Pool line is true of the CSV" (sketch: Sketch) with scenarios {
     expect printed.stdout.lines()[2] == "Pool:   {pool}, filled {extent} {time} before playback"
   })
 }
+
+test "a film that no copy helps is told to try a larger pool" with scenarios {
+  input = """
+    rate 25
+    pool 1MB
+    drive laptop 1GB/s seek 0ms
+    clip title 1MB on laptop
+    shot title 0-9
+    """
+  stdout = """
+    Film:   10 pictures in 1 shot, 00:00:00:10 long
+    Reads:  10 frames (10MB) with 1 seek
+    Pool:   1MB, filled for 1ms before playback
+
+    Not smooth: 9 stalls, 9ms in all.
+    from         to           shot  clip   stalls  lost
+    00:00:00:01  00:00:00:09     1  title       9   9ms
+
+    No copy was found that shortens the stalls. Try a larger pool.
+
+    """
+  expect_report(input, 1, stdout)
+}
+
+test "a frame is read from the last copy that has it, and each move takes a seek" with scenarios {
+  input = """
+    rate 25
+    pool 1MB
+    drive usb 50MB/s seek 10ms
+    drive laptop 1GB/s seek 1ms
+    clip vows 1MB on usb
+    shot vows 0-3
+    copy vows 1-3 to laptop
+    copy vows 00:00:00:02-00:00:00:02 to usb
+    """
+  stdout = """
+    drive,clip,frame,start_ns,ready_ns,shown_ns,discard_ns
+    usb,vows,0,0,30000000,30000000,70000000
+    laptop,vows,1,70000000,72000000,72000000,112000000
+    usb,vows,2,112000000,142000000,142000000,182000000
+    laptop,vows,3,182000000,184000000,184000000,224000000
+
+    """
+  with_tool(
+    () => expect run_command("--plan", input: input) == CommandResult { exit_code: 1, stdout }
+  )
+}
+
+test "the report says so if its lines go at the end of the timeline" with scenarios {
+  input = """
+    rate 25
+    pool 2MB
+    drive usb 50MB/s seek 50ms
+    drive laptop 1GB/s seek 1ms
+    clip market 1MB on usb
+    clip feast 1MB on usb
+    copy feast 0-99 to usb
+    shot market 0-2
+    shot feast 7-8
+    """
+  stdout = """
+    Film:   5 pictures in 2 shots, 00:00:00:05 long
+    Reads:  5 frames (5MB) with 2 seeks
+    Pool:   2MB, filled for 90ms before playback
+
+    Not smooth: 1 stall, 30ms in all.
+    from         to           shot  clip   stalls  lost
+    00:00:00:03  00:00:00:03     2  feast       1  30ms
+
+    Copying 1 stretch (2MB) makes it smooth.
+    Add these lines to the end of the timeline:
+      copy feast 7-8 to laptop
+
+    """
+  expect_report(input, 1, stdout)
+}
+
+test "with no time to wait, the first picture is read first, though it costs a seek"
+    with scenarios {
+  input = """
+    rate 25
+    pool 20MB
+    drive usb 100MB/s seek 10ms
+    clip vows 1MB on usb
+    wait 0s
+    shot vows 2-3
+    shot vows 0-1
+    """
+  stdout = """
+    Film:   4 pictures in 2 shots, 00:00:00:04 long
+    Reads:  4 frames (4MB) with 2 seeks
+    Pool:   20MB, filled to 5% in 20ms before playback
+
+    Smooth: the film plays without a stall.
+
+    """
+  expect_report(input, 0, stdout)
+}
+
+const one_clip = "rate 25\npool 20MB\ndrive usb 100MB/s seek 10ms\nclip vows 1MB on usb\n"
+
+test "black that's shorter than its fade is refused at its last line" with scenarios {
+  input = "{one_clip}shot vows 0-9\ndissolve 4\nblack 1\nblack 2\nshot vows 20-29\n"
+  expected = refused("line 8: this shot is shorter than the dissolve that leads into it")
+  with_tool(() => expect run_command("", input: input) == expected)
+}
+
+test "a pool that can't hold both frames of a dissolve is refused" with scenarios {
+  input = one_clip.replace("20MB", "1.5MB") + "shot vows 0-49\ndissolve 10\nshot vows 100-149\n"
+  expected = refused("the picture at 00:00:01:15 needs 2,000,000 bytes, but the pool has 1,500,000")
+  with_tool(() => expect run_command("", input: input) == expected)
+}
+
+test "an AX name of BL or AX is a clip like any other" with scenarios {
+  cut = """
+    001  AX  A  C  00:00:00:00 00:00:00:02 01:00:00:00 01:00:00:02
+    * FROM CLIP NAME: song.wav
+    001  AX  V  C  00:00:00:00 00:00:00:01 01:00:00:00 01:00:00:01
+    * FROM CLIP NAME: BL
+    002  AX  V  C  00:00:00:05 00:00:00:06 01:00:00:01 01:00:00:02
+    * FROM CLIP NAME: AX
+    """
+  input = "rate 25\npool 1MB\ndrive usb 100MB/s seek 10ms\nclip BL 1MB on usb\nclip AX 1MB on usb\n"
+  stdout = """
+    drive,clip,frame,start_ns,ready_ns,shown_ns,discard_ns
+    usb,BL,0,0,20000000,20000000,60000000
+    usb,AX,5,60000000,80000000,80000000,120000000
+
+    """
+  with_tool(() => {
+    scenarios.write_file("cut.edl", cut)
+    expect run_command("--plan --edl cut.edl", input: input)
+      == CommandResult { exit_code: 1, stdout }
+  })
+}
+
+test "an EDL with too many frames is refused at the line that passes the limit" with scenarios {
+  cut = """
+    TITLE: A mistyped hour
+    001  vows  V  C  00:00:00:00 00:00:01:00 01:00:00:00 01:00:01:00
+    002  vows  V  C  00:00:01:00 00:00:02:00 301:00:01:00 301:00:02:00
+    """
+  expected = refused("EDL line 3: the shots have more than 25,000,000 frames in all")
+  expect_from_edl(cut, one_clip, expected)
+}
