@@ -51,8 +51,8 @@ fn Parser.add_line(edit self, lines: [edl.Line], index: Size, origin: FrameNumbe
   }
 
   length = edl.shown_length(lines, index)
-  shot = match line.clip {
-    some(name) => Shot { clip: @clip_named(name), first: line.source_in, length, start }
+  shot = match line.name {
+    some(name) => Shot { clip: @clip_named(name.clip), first: line.source_in, length, start }
     none => Shot { clip: none, first: 0, length, start }
   }
 
@@ -71,7 +71,7 @@ fn Parser.add_piece(edit self, line: edl.Line, shot: Shot) {
 fn Parser.require_clips(self, lines: [edl.Line]) {
   var missing = Set<Text>()
   for index, line in lines {
-    name = line.clip else continue
+    name = line.name?.clip else continue
     if edl.shown_length(lines, index) > 0 and not @clip_names.has(name) { missing.add(name) }
   }
 

@@ -5,19 +5,22 @@ import ./units
 
 pub data Invalid { line: Int, message: Text }
 
+// A clip's name, which is a reel or an AX name.
+pub data Name {
+  spelling: Text,  // as the EDL writes it
+  clip: Text,      // as a timeline would
+}
+
 // Shows `length` frames of a clip from `source_in`, beginning at the timecode `record_in`.
 pub data Line {
   number: Int,  // of the line in the file
   event: Text,
-  spelling: Text,  // its reel or its AX name, as the EDL writes it
-  clip: Text?,     // what the timeline calls that, or none for black
+  name: Frozen<Name>?,  // none for black
   source_in: FrameNumber,
   record_in: FrameNumber,
   length: FrameNumber,
   dissolve: Size?,  // the length of its dissolve or wipe, or none for a cut
 }
-
-pub fn Line.record_out(self) -> Int { @record_in + @length }
 
 // How long the line stays on the screen. A C line runs on beneath the dissolve that follows it.
 pub fn shown_length(lines: [Line], index: Size) -> Int {
@@ -28,7 +31,7 @@ pub fn shown_length(lines: [Line], index: Size) -> Int {
 // until its out, and then until the end of any dissolve on the next line.
 pub spec fn line_shows(lines: [Line], index: Int, time: Int, name: Str, number: Int) -> Bool {
   line = lines.get(index) else return false
-  clip = line.clip else return false
+  clip = line.name?.clip else return false
   end = line.record_in + line.length + (lines.get(index + 1)?.dissolve else 0)
   clip == name and line.record_in <= time < end and number == line.source_in + time - line.record_in
 }
@@ -43,7 +46,7 @@ spec fn keeps_clips_apart(lines: [Line]) -> Bool {
   every one: Int, other: Int, name: Text, times: (Int, Int), numbers: (Int, Int) {
     if line_shows(lines, one, times.0, name, numbers.0)
         and line_shows(lines, other, times.1, name, numbers.1) {
-      lines[one].spelling == lines[other].spelling
+      lines[one].name?.spelling == lines[other].name?.spelling
     }
   }
 }
@@ -55,20 +58,36 @@ spec fn stays_in_range(lines: [Line]) -> Bool {
   }
 }
 
-type Reader { rate: Rate, line: Int = 0, pictures: List<Line> = [], event: Event = Event {} }
+type Reader {
+  rate: Rate,
+  line: Int = 0,
+  finished: List<Line> = [],  // the picture lines of the events above this one
+  event: Event = Event {},
+  names: Map<Text, Frozen<Name>> = Map(),  // by spelling
+  record_out: Int = 0,                     // of the latest picture line
+}
 
-// The comments that complete an event's lines come after them.
+// An event's comments come below its lines, so those get their names only when it's finished.
 data Event {
   number: Text = "",
-  first_picture: Size = 0,
-  from_names: List<Name> = [],
-  to_names: List<Name> = [],
+  pictures: List<UnnamedLine> = [],
+  from_names: List<NameComment> = [],
+  to_names: List<NameComment> = [],
   speed_change: Int? = none,  // the line of its first M2
 }
 
-data Name { line: Int, spelling: Text, clip: Text }
+data UnnamedLine {
+  number: Int,
+  reel: Reel,
+  source_in: FrameNumber,
+  record_in: FrameNumber,
+  length: FrameNumber,
+  dissolve: Size?,
+}
 
-fn Name.new(line: Int, spelling: Str) -> Name { Name { line, spelling, clip: as_word(spelling) } }
+type Reel = black | named_by_comment | named(Frozen<Name>)
+
+data NameComment { line: Int, name: Frozen<Name> }
 
 const drop_frame = "drop-frame timecode isn't supported"
 
@@ -84,29 +103,29 @@ pub fn read(rate: Rate, text: Str) -> List<Line> {
   }
 
   reader.finish_event()
-  require_distinct_clips(reader.pictures)
-  require_frames_in_range(reader.pictures)
-  take reader.pictures
+  require_distinct_clips(reader.finished)
+  require_frames_in_range(reader.finished)
+  take reader.finished
 }
 
 // If two clips were taken for one, the frames of the second might never be read.
 fn require_distinct_clips(lines: [Line]) {
   claim if succeeds { keeps_clips_apart(lines) }
 
-  var spellings = Map<Text, Text>()
+  var spellings = Map<Str, Str>()
   for index, line in lines {
     // Each line so far that shows frames has the one spelling that's kept for its clip.
     invariant every done in 0..index {
-      if lines[done].clip is some(name) and shown_length(lines, done) > 0 {
-        spellings.get(name) == lines[done].spelling
+      if lines[done].name is some(name) and shown_length(lines, done) > 0 {
+        spellings.get(name.clip) == name.spelling
       }
     }
 
-    clip = line.clip else continue
+    name = line.name else continue
     if shown_length(lines, index) == 0 { continue }
-    earlier = spellings.get_or_insert(clip, line.spelling)
-    if earlier != line.spelling {
-      names = "\"{excerpt(earlier)}\" and \"{excerpt(line.spelling)}\""
+    earlier = spellings.get_or_insert(name.clip, name.spelling)
+    if earlier != name.spelling {
+      names = "\"{excerpt(earlier)}\" and \"{excerpt(name.spelling)}\""
       fail Invalid { line: line.number, message: "{names} would become one clip, so rename one" }
     }
   }
@@ -117,7 +136,7 @@ fn require_frames_in_range(lines: [Line]) {
   claim if succeeds { stays_in_range(lines) }
 
   for index, line in lines {
-    if line.clip is not none and line.source_in + shown_length(lines, index) - 1 > max_frames {
+    if line.name is not none and line.source_in + shown_length(lines, index) - 1 > max_frames {
       message = "this clip runs past frame {max_frames.with_commas()} beneath the dissolve"
       fail Invalid { line: line.number, message }
     }
@@ -141,10 +160,10 @@ fn Reader.add(edit self, line: Str) {
   if first_word[0].is_digit() {
     @add_numbered(line.words().list())
   } else if line.strip_prefix("*") is some(comment) {
-    if comment.trim().strip_prefix("FROM CLIP NAME:") is some(name) {
-      @event.from_names.push(Name(@line, name.trim()))
-    } else if comment.trim().strip_prefix("TO CLIP NAME:") is some(name) {
-      @event.to_names.push(Name(@line, name.trim()))
+    if comment.trim().strip_prefix("FROM CLIP NAME:") is some(spelling) {
+      @event.from_names.push(NameComment { line: @line, name: @name(spelling.trim()) })
+    } else if comment.trim().strip_prefix("TO CLIP NAME:") is some(spelling) {
+      @event.to_names.push(NameComment { line: @line, name: @name(spelling.trim()) })
     }
   } else if count_timecodes(line) >= 4 {
     fail @invalid("a line with four timecodes must begin with its event number")
@@ -173,9 +192,23 @@ fn looks_like_timecode(text: Str) -> Bool {
   text.count(":") + text.count(";") == 3 and text.split_in(ascii_set(":;")).all(is_number)
 }
 
+fn Reader.reel(edit self, word: Str) -> Reel {
+  match word {
+    "BL" => :black
+    "AX" => :named_by_comment
+    else => :named(@name(word))
+  }
+}
+
+// A name may be very long, so it's made once, and shared by all the lines that use it.
+fn Reader.name(edit self, spelling: Str) -> Frozen<Name> {
+  @names.get_or_insert_by(spelling, () => Frozen.of(Name { spelling, clip: as_word(spelling) }))
+}
+
 // A name as a timeline can spell it: one printable word, with nothing that would begin a comment.
 fn as_word(name: Str) -> Text {
   var word = ""
+  word.reserve(name.size)
   for char in name.chars {
     word.push_char(if char is ' ' | '#' or char.is_unsafe_to_print() { '_' } else { char })
   }
@@ -186,7 +219,7 @@ fn as_word(name: Str) -> Text {
 fn Reader.add_numbered(edit self, words: [Str]) {
   if words[0] != @event.number {
     @finish_event()
-    @event = Event { number: words[0], first_picture: @pictures.size }
+    @event = Event { number: words[0] }
   }
 
   track = words.get(2) else fail @malformed()
@@ -220,27 +253,25 @@ fn Reader.add_picture(edit self, words: [Str]) {
     fail @invalid("the source has {source_length.with_noun("frame")}, but the record has {length}")
   }
 
-  if @pictures.last() is some(previous) and record_in < previous.record_out() {
-    end = units.timecode(@rate, previous.record_out())
+  if record_in < @record_out {
+    end = units.timecode(@rate, @record_out)
     fail @invalid("this line starts before the previous picture line ends, at {end}")
   }
 
   if dissolve is some(overlap) {
     if overlap > length { fail @invalid("the dissolve outlasts its line") }
-    follows_cut = @pictures[@event.first_picture..].last() is some(previous)
+    follows_cut = @event.pictures.last() is some(previous)
       and previous.dissolve is none
-      and previous.record_out() == record_in
+      and record_in == @record_out
     if not follows_cut {
       fail @invalid("a dissolve must start where its event's C line ends")
     }
   }
 
-  clip: Text? = if words[1] == "BL" { none } else { as_word(words[1]) }
-  @pictures.push(Line {
+  @record_out = record_in + length
+  @event.pictures.push(UnnamedLine {
     number: @line,
-    event: words[0],
-    spelling: words[1],
-    clip,
+    reel: @reel(words[1]),
     source_in,
     record_in,
     length,
@@ -290,26 +321,38 @@ fn Reader.timecode(self, text: Str) -> FrameNumber {
 }
 
 fn Reader.finish_event(edit self) {
-  for edit picture in @pictures[@event.first_picture..] {
-    if picture.spelling != "AX" { continue }
-    name = @event.name_for(picture)
-    picture.spelling = name.spelling
-    picture.clip = name.clip
+  for picture in @event.pictures {
+    @finished.push(Line {
+      number: picture.number,
+      event: @event.number,
+      name: @event.name_for(picture),
+      source_in: picture.source_in,
+      record_in: picture.record_in,
+      length: picture.length,
+      dissolve: picture.dissolve,
+    })
   }
 
-  if @event.speed_change is some(line) and @pictures.size > @event.first_picture {
+  if @event.speed_change is some(line) and not @event.pictures.is_empty() {
     fail Invalid { line, message: "an M2 speed change isn't supported" }
   }
 }
 
-// The event's sound lines may have names of their own, so a line takes the first that's below it.
-fn Event.name_for(self, picture: Line) -> Name {
-  is_cut = picture.dissolve is none
-  names = if is_cut { @from_names[..] } else { @to_names[..] }
-  below = names.partition_point(name => name.line < picture.number)
-  if (names.get(below) else names.last()) is some(name) and not name.spelling.is_empty() {
-    return name
+fn Event.name_for(self, picture: UnnamedLine) -> Frozen<Name>? {
+  match picture.reel {
+    :black => none
+    :named_by_comment => @commented_name(picture)
+    :named(name) => name
   }
+}
+
+// The event's sound lines may have names of their own, so a line takes the first that's below it.
+fn Event.commented_name(self, picture: UnnamedLine) -> Frozen<Name> {
+  is_cut = picture.dissolve is none
+  comments = if is_cut { @from_names[..] } else { @to_names[..] }
+  below = comments.partition_point(comment => comment.line < picture.number)
+  name = (comments.get(below) else comments.last())?.name
+  if name is some(found) and not found.spelling.is_empty() { return found }
 
   side = if is_cut { "FROM" } else { "TO" }
   fail Invalid { line: picture.number, message: "reel AX needs a \"* {side} CLIP NAME:\" line" }

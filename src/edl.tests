@@ -8,7 +8,7 @@ const next = "14:00:00:00 14:00:01:00 01:00:01:00 01:00:02:00"
 // The clip of each picture line, or why the EDL is refused.
 fn outcome(text: Str) -> Text {
   lines = read(pal, text) catch e { return "{e.line}: {e.message}" }
-  lines.map(line => line.clip else "(black)").join(" ")
+  lines.map(line => line.name?.clip else "(black)").join(" ")
 }
 
 test "a picture line is read in frames" {
@@ -17,8 +17,7 @@ test "a picture line is read in frames" {
     Line {
       number: 2,
       event: "07",
-      spelling: "BL",
-      clip: none,
+      name: none,
       source_in: 900_000,
       record_in: 90_000,
       length: 25,
@@ -27,8 +26,7 @@ test "a picture line is read in frames" {
     Line {
       number: 3,
       event: "07",
-      spelling: "A001",
-      clip: "A001",
+      name: Frozen.of(Name { spelling: "A001", clip: "A001" }),
       source_in: 1_260_000,
       record_in: 90_025,
       length: 25,
