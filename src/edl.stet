@@ -1,4 +1,6 @@
 // Reads the picture lines of a CMX 3600 edit decision list. README.md describes the format.
+part damaged_lines
+
 import ./film { FrameNumber, Rate, max_frames }
 import ./quoting { excerpt }
 import ./units
@@ -160,84 +162,42 @@ fn Reader.add(edit self, line: Str) {
   if first_word[0].is_digit() {
     @add_numbered(line.words().list())
   } else if line.strip_prefix("*") is some(comment) {
-    if comment.trim().strip_prefix("FROM CLIP NAME:") is some(spelling) {
-      @event.from_names.push(NameComment { line: @line, name: @name(spelling.trim()) })
-    } else if comment.trim().strip_prefix("TO CLIP NAME:") is some(spelling) {
-      @event.to_names.push(NameComment { line: @line, name: @name(spelling.trim()) })
-    }
-  } else if count_timecodes(line) >= 4 {
-    fail @invalid("a line with four timecodes must begin with its event number")
-  } else if first_word == "M2" {
-    @event.speed_change = @event.speed_change else @line
-  } else if line.strip_prefix("FCM:") is some(mode) {
-    if mode.trim().starts_with("DROP") { fail @invalid(drop_frame) }
+    @add_comment(comment.trim())
+  } else {
+    @add_note(line)
   }
-}
-
-const timecode_bytes = ascii_set("0123456789:;")
-
-// Counts drop-frame and impossible ones too, and those that touch other text, such as a quote mark.
-fn count_timecodes(line: Str) -> Int {
-  var count = 0, rest = line
-  while rest.find_in(timecode_bytes) is some(start) {
-    end = rest.skip(start, timecode_bytes)
-    if looks_like_timecode(rest[start..end].trim_chars(ascii_set(":;"))) { count += 1 }
-    rest = rest[end..]
-  }
-
-  count
-}
-
-fn looks_like_timecode(text: Str) -> Bool {
-  text.count(":") + text.count(";") == 3 and text.split_in(ascii_set(":;")).all(is_number)
-}
-
-fn Reader.reel(edit self, word: Str) -> Reel {
-  match word {
-    "BL" => :black
-    "AX" => :named_by_comment
-    else => :named(@name(word))
-  }
-}
-
-// A name may be very long, so it's made once, and shared by all the lines that use it.
-fn Reader.name(edit self, spelling: Str) -> Frozen<Name> {
-  @names.get_or_insert_by(spelling, () => Frozen.of(Name { spelling, clip: as_word(spelling) }))
-}
-
-// A name as a timeline can spell it: one printable word, with nothing that would begin a comment.
-fn as_word(name: Str) -> Text {
-  var word = ""
-  word.reserve(name.size)
-  for char in name.chars {
-    word.push_char(if char is ' ' | '#' or char.is_unsafe_to_print() { '_' } else { char })
-  }
-
-  word
 }
 
 fn Reader.add_numbered(edit self, words: [Str]) {
+  // Anything that's wrong with the event above is refused before this line is looked at.
   if words[0] != @event.number {
     @finish_event()
     @event = Event { number: words[0] }
   }
 
   track = words.get(2) else fail @malformed()
-  if track == "B" or track.has('V') { return @add_picture(words) }
+  if track == "B" or track.has('V') { @add_picture(words) } else { @require_only_sound(words[2..]) }
+}
 
-  // This may be a picture line whose columns have slipped, and skipping it would leave black.
-  if track != "NONE" and not track.starts_with("A") {
-    fail @invalid("expected a track such as V or A, but found \"{excerpt(track)}\"")
-  }
-
-  if words[2..].first_where(may_mean_picture) is some(word) {
-    fail @invalid(
-      "the track \"{excerpt(track)}\" is sound, but \"{excerpt(word)}\" may mean picture"
-    )
+// A comment may quote a picture line, so it's never taken for a damaged one.
+fn Reader.add_comment(edit self, comment: Str) {
+  if comment.strip_prefix("FROM CLIP NAME:") is some(spelling) {
+    @event.from_names.push(NameComment { line: @line, name: @name(spelling.trim()) })
+  } else if comment.strip_prefix("TO CLIP NAME:") is some(spelling) {
+    @event.to_names.push(NameComment { line: @line, name: @name(spelling.trim()) })
   }
 }
 
-fn may_mean_picture(word: Str) -> Bool { word == "B" or word.has('V') or word.has('v') }
+// A note is any other line, such as a title.
+fn Reader.add_note(edit self, line: Str) {
+  // This comes first, since what has strayed in front of a picture line may be M2 or FCM:.
+  @require_only_note(line)
+  if line.words().first() == "M2" {
+    @event.speed_change = @event.speed_change else @line
+  } else if line.strip_prefix("FCM:") is some(mode) {
+    if mode.trim().starts_with("DROP") { fail @invalid(drop_frame) }
+  }
+}
 
 fn Reader.malformed(self) -> Invalid {
   @invalid("expected an event number, a reel, a track, a transition and four timecodes")
@@ -318,6 +278,30 @@ fn Reader.timecode(self, text: Str) -> FrameNumber {
   units.parse_timecode(@rate, text) else fail @invalid(
     "\"{excerpt(text)}\" isn't a timecode at {@rate.nominal()} pictures a second"
   )
+}
+
+fn Reader.reel(edit self, word: Str) -> Reel {
+  match word {
+    "BL" => :black
+    "AX" => :named_by_comment
+    else => :named(@name(word))
+  }
+}
+
+// A name may be very long, so it's made once, and shared by all the lines that use it.
+fn Reader.name(edit self, spelling: Str) -> Frozen<Name> {
+  @names.get_or_insert_by(spelling, () => Frozen.of(Name { spelling, clip: as_word(spelling) }))
+}
+
+// A name as a timeline can spell it: one printable word, with nothing that would begin a comment.
+fn as_word(name: Str) -> Text {
+  var word = ""
+  word.reserve(name.size)
+  for char in name.chars {
+    word.push_char(if char is ' ' | '#' or char.is_unsafe_to_print() { '_' } else { char })
+  }
+
+  word
 }
 
 fn Reader.finish_event(edit self) {
