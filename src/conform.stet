@@ -70,9 +70,9 @@ fn Parser.add_piece(edit self, line: edl.Line, shot: Shot) {
 
 fn Parser.require_clips(self, lines: [edl.Line]) {
   var missing = Set<Text>()
-  for index, line in lines {
-    name = line.name?.clip else continue
-    if edl.shown_length(lines, index) > 0 and not @clip_names.has(name) { missing.add(name) }
+  for index in 0..lines.size {
+    name = edl.shown_name(lines, index) else continue
+    if not @clip_names.has(name.clip) { missing.add(name.clip) }
   }
 
   if missing.is_empty() { return }

@@ -29,6 +29,13 @@ pub fn shown_length(lines: [Line], index: Size) -> Int {
   lines[index].length + (lines.get(index + 1)?.dissolve else 0)
 }
 
+// The name of the clip whose frames the line shows, or none if it's black or is never on the
+// screen.
+pub fn shown_name(lines: [Line], index: Size) -> read Name? {
+  if shown_length(lines, index) == 0 { return none }
+  lines[index].name?.value
+}
+
 // Whether the line at `index` shows that frame of the named clip at that record timecode. It lasts
 // until its out, and then until the end of any dissolve on the next line.
 pub spec fn line_shows(lines: [Line], index: Int, time: Int, name: Str, number: Int) -> Bool {
@@ -118,13 +125,10 @@ fn require_distinct_clips(lines: [Line]) {
   for index, line in lines {
     // Each line so far that shows frames has the one spelling that's kept for its clip.
     invariant every done in 0..index {
-      if lines[done].name is some(name) and shown_length(lines, done) > 0 {
-        spellings.get(name.clip) == name.spelling
-      }
+      if shown_name(lines, done) is some(name) { spellings.get(name.clip) == name.spelling }
     }
 
-    name = line.name else continue
-    if shown_length(lines, index) == 0 { continue }
+    name = shown_name(lines, index) else continue
     earlier = spellings.get_or_insert(name.clip, name.spelling)
     if earlier != name.spelling {
       names = "\"{excerpt(earlier)}\" and \"{excerpt(name.spelling)}\""
