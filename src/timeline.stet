@@ -23,7 +23,7 @@ type Parser {
   clip_names: Map<Text, Size> = Map(),
   frame_count: Int = 0,        // in all the shots so far
   byte_count: i128 = 0,        // in those frames
-  unmixed: Int = 0,            // the frames of the latest shot that come after its opening dissolve
+  lead_in: Int = 0,            // the length of the dissolve into the latest shot, or 0 for a cut
   shot_line: Int = 0,          // the last line of that shot
   dissolve: Dissolve? = none,  // one that's waiting for its second shot
 }
@@ -162,9 +162,9 @@ fn Parser.add_clip(edit self, name: Str, size: Str, drive: Str) {
 fn Parser.add_shot(edit self, name: Str, frames: Str) {
   clip = @clip_named(name)
   (first, last) = @frame_range(frames)
-  @require_whole_dissolve()
+  @require_whole_dissolve()  // Any black above has ended.
   @add_frames(clip, first, last - first + 1)
-  @require_whole_dissolve()
+  @require_whole_dissolve()  // So has this shot, since no later line can lengthen it.
 }
 
 fn Parser.add_black(edit self, text: Str) {
@@ -179,7 +179,7 @@ fn Parser.add_frames(edit self, clip: Size?, first: FrameNumber, length: Int) {
   overlap = @dissolve.take()?.length else 0
   shot = Shot { clip, first, length, start: (@shots.last()?.end() else 0) - overlap }
   is_joined = join_or_push(edit @shots, shot, may_join: clip is none)
-  @unmixed = if is_joined { @unmixed + length } else { length - overlap }
+  if not is_joined { @lead_in = overlap }
   @shot_line = @line
 }
 
@@ -214,9 +214,12 @@ fn Parser.count(edit self, clip: Size?, length: Int) {
   }
 }
 
-// More black may follow black, so it can't be called too short until something else does.
+fn Parser.latest_length(self) -> Int { @shots.last()?.length else 0 }
+
+// Call this once the latest shot has ended. A `black` line may be lengthened by the next, so black
+// hasn't ended until a shot, a dissolve or the end of the timeline follows it.
 fn Parser.require_whole_dissolve(self) {
-  if @unmixed >= 0 { return }
+  if @latest_length() >= @lead_in { return }
   message = "this shot is shorter than the dissolve that leads into it"
   fail Invalid { line: @shot_line, message }
 }
@@ -227,10 +230,9 @@ fn Parser.add_dissolve(edit self, text: Str) {
   @require_whole_dissolve()
 
   // Dissolves never overlap each other, so a picture has at most two frames.
-  if length > @unmixed {
-    fail @invalid(
-      "the shot before this dissolve has only {@unmixed.with_noun("frame")} left for it"
-    )
+  unmixed = @latest_length() - @lead_in
+  if length > unmixed {
+    fail @invalid("the shot before this dissolve has only {unmixed.with_noun("frame")} left for it")
   }
 
   @dissolve = Dissolve { length, line: @line }

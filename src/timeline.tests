@@ -147,6 +147,11 @@ test "black that's shorter than its fade is refused, whatever follows it" {
     == "8: this shot is shorter than the dissolve that leads into it"
 }
 
+test "a shot that's shorter than its dissolve is refused before a fault on the next line" {
+  expect after_header("shot market 0-9\ndissolve 4\nshot market 0-2\nfade")
+    == "7: this shot is shorter than the dissolve that leads into it"
+}
+
 test "black counts toward the limit on frames" {
   expect after_header("black 24999999\nshot market 0-0") == "accepted"
   expect after_header("shot market 0-0\nblack 24999999\nblack 1")
