@@ -259,19 +259,24 @@ fn Parser.clip_named(self, name: Str) -> Size {
 }
 
 fn Parser.frame_range(self, text: Str) -> (FrameNumber, FrameNumber) {
-  (from, some(to)) = text.cut('-') else fail @expected("frames such as 100-147", text)
-  first = @frame_number(from)
-  last = @frame_number(to)
-  if last < first { fail @invalid("the frames {excerpt(text)} run backward") }
-  (first, last)
+  @range(text, "frames such as 100-147", end => @frame_number(end))
 }
 
 fn Parser.timecode_range(self, text: Str) -> (FrameNumber, FrameNumber) {
   rate = @rate else fail @invalid("timecodes need a rate line above them")
-  malformed = @expected("timecodes such as 09:00:20:00-09:00:25:00", text)
-  (from, some(to)) = text.cut('-') else fail malformed
-  first = units.parse_timecode(rate, from) else fail malformed
-  last = units.parse_timecode(rate, to) else fail malformed
+  wanted = "timecodes such as 09:00:20:00-09:00:25:00"
+  @range(text, wanted, end => units.parse_timecode(rate, end) else fail @expected(wanted, text))
+}
+
+// Reads FIRST-LAST. `wanted` describes that for a refusal.
+fn Parser.range(
+  self,
+  text: Str,
+  wanted: Str,
+  read_end: fn(Str) -> FrameNumber fails Invalid,
+) -> (FrameNumber, FrameNumber) {
+  (from, some(to)) = text.cut('-') else fail @expected(wanted, text)
+  (first, last) = (read_end(from), read_end(to))
   if last < first { fail @invalid("the frames {excerpt(text)} run backward") }
   (first, last)
 }
