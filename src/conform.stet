@@ -61,8 +61,8 @@ fn Parser.add_line(edit self, lines: [edl.Line], index: Size, origin: FrameNumbe
 
 // Adds what the line shows, or the gap before it.
 fn Parser.add_piece(edit self, line: edl.Line, shot: Shot) {
-  @count(shot.clip, shot.length) catch e {
-    fail edl.Invalid { line: line.number, message: e.message }
+  if @count(shot.clip, shot.length) is some(message) {
+    fail edl.Invalid { line: line.number, message }
   }
 
   _ = join_or_push(edit @shots, shot, may_join: shot.clip is none or line.length == 0)

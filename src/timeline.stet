@@ -175,7 +175,7 @@ fn Parser.add_black(edit self, text: Str) {
 
 // Adds frames at the end of the film, or over its end if a dissolve is waiting.
 fn Parser.add_frames(edit self, clip: Size?, first: FrameNumber, length: Int) {
-  @count(clip, length)
+  if @count(clip, length) is some(refusal) { fail @invalid(refusal) }
   overlap = @dissolve.take()?.length else 0
   shot = Shot { clip, first, length, start: (@shots.last()?.end() else 0) - overlap }
   is_joined = join_or_push(edit @shots, shot, may_join: clip is none)
@@ -201,17 +201,20 @@ fn join_or_push(edit shots: List<Shot>, shot: Shot, may_join: Bool) -> Bool {
   false
 }
 
-// Counts these frames toward the limits.
-fn Parser.count(edit self, clip: Size?, length: Int) {
+// Counts these frames toward the limits. If they pass one, it returns the words of the refusal, and
+// the caller adds the line, which may be a timeline's or an EDL's.
+fn Parser.count(edit self, clip: Size?, length: Int) -> Text? {
   if length > film.max_shown_frames - @frame_count {
-    fail @invalid("the shots have more than {film.max_shown_frames.with_commas()} frames in all")
+    return "the shots have more than {film.max_shown_frames.with_commas()} frames in all"
   }
 
   @frame_count += length
   if clip is some(index) { @byte_count += i128(length) * @clips[index].frame_bytes }
   if @byte_count > film.max_bytes {
-    fail @invalid("the shots have more than {units.size_text(film.max_bytes)} in all")
+    return "the shots have more than {units.size_text(film.max_bytes)} in all"
   }
+
+  none
 }
 
 fn Parser.latest_length(self) -> Int { @shots.last()?.length else 0 }
