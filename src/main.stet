@@ -38,8 +38,8 @@ fn report_error(exit_code: u8, message: Str) -> u8 {
 
 // The report's overview has a true "Pool:" line. After that, it says "Smooth" if the plan keeps
 // time. Otherwise it says "Not smooth", and ends with advice that's true of the timeline in `text`,
-// with any EDL in `cut`.
-spec fn is_truthful(text: Str, cut: Str?, film: Film, plan: Plan, output: [u8]) -> Bool {
+// with any EDL in `edl_text`.
+spec fn is_truthful(text: Str, edl_text: Str?, film: Film, plan: Plan, output: [u8]) -> Bool {
   overview = report.overview(film, plan).bytes
   if not report.words_filling(film, plan, overview) { return false }
   if rules.keeps_time(film, plan.showings) {
@@ -47,18 +47,19 @@ spec fn is_truthful(text: Str, cut: Str?, film: Film, plan: Plan, output: [u8]) 
   }
 
   verdict = report.verdict(film, plan, stalls.find(film, plan)).bytes
-  found = pasting.checked_advice(text, cut, film, plan)
+  found = pasting.checked_advice(text, edl_text, film, plan)
   suggestion = report.suggestion(film, found).bytes
   output == overview + "\n".bytes + verdict + "\n".bytes + suggestion
     and "Not smooth: ".bytes.is_prefix_of(verdict)
     and report.words_advice(film, found, suggestion)
-    and pasting.keeps_promise(text, cut, film, found)
+    and pasting.keeps_promise(text, edl_text, film, found)
     and advice.has_none_to_spare(film, found)
 }
 
-// At each record timecode, the plan shows exactly the frames that the EDL in `cut` shows there.
-spec fn shows_the_edl(cut: Str?, film: Film, plan: Plan) -> Bool {
-  text = cut else return true
+// At each record timecode, the plan shows exactly the frames that the EDL in `edl_text` shows
+// there.
+spec fn shows_the_edl(edl_text: Str?, film: Film, plan: Plan) -> Bool {
+  text = edl_text else return true
   record = film.record else return false
   timeline.read_edl(film.rate, text) returns lines
     and every position: Int, name: Text, number: Int {
@@ -67,9 +68,9 @@ spec fn shows_the_edl(cut: Str?, film: Film, plan: Plan) -> Bool {
     }
 }
 
-proof fn follows_through(cut: Str?, film: Film, plan: Plan) {
-  require timeline.follows_edl(film, cut), rules.is_safe(film, plan)
-  claim shows_the_edl(cut, film, plan)
+proof fn follows_through(edl_text: Str?, film: Film, plan: Plan) {
+  require timeline.follows_edl(film, edl_text), rules.is_safe(film, plan)
+  claim shows_the_edl(edl_text, film, plan)
 
   prove every position: Int, name: Text, number: Int {
     rules.shows(film, plan, position, name, number)
@@ -77,32 +78,33 @@ proof fn follows_through(cut: Str?, film: Film, plan: Plan) {
   }
 }
 
-fn full_report(text: Str, cut: Str?, film: Film, plan: Plan) -> Text {
-  claim is_truthful(text, cut, film, plan, result.bytes)
+fn full_report(text: Str, edl_text: Str?, film: Film, plan: Plan) -> Text {
+  claim is_truthful(text, edl_text, film, plan, result.bytes)
 
   found = stalls.find(film, plan)
   opening = "{report.overview(film, plan)}\n{report.verdict(film, plan, found)}"
   if found.is_empty() { return opening }
-  "{opening}\n{report.suggestion(film, pasting.checked_advice(text, cut, film, plan))}"
+  "{opening}\n{report.suggestion(film, pasting.checked_advice(text, edl_text, film, plan))}"
 }
 
 // Plans the timeline, prints the report or the CSV, and returns the exit code.
-fn run(text: Str, cut: Str?, as_csv: Bool) -> u8 {
+fn run(text: Str, edl_text: Str?, as_csv: Bool) -> u8 {
   claim if result == smooth or result == stalled {
-    timeline.parse(text, cut) returns film
+    timeline.parse(text, edl_text) returns film
       and planner.make(film) returns plan
       and rules.is_safe(film, plan)
       and (result == smooth) == rules.keeps_time(film, plan.showings)
-      and (as_csv or (io.printed() is some(output) and is_truthful(text, cut, film, plan, output)))
+      and (as_csv
+        or (io.printed() is some(output) and is_truthful(text, edl_text, film, plan, output)))
   }
 
   claim if result == smooth or result == stalled {
-    timeline.parse(text, cut) returns film
+    timeline.parse(text, edl_text) returns film
       and planner.make(film) returns plan
-      and shows_the_edl(cut, film, plan)
+      and shows_the_edl(edl_text, film, plan)
   }
 
-  film = timeline.parse(text, cut) catch e {
+  film = timeline.parse(text, edl_text) catch e {
     return report_error(bad_input, match e {
       edl.Invalid { line, message } => "EDL line {line}: {message}"
       timeline.Invalid { line: some(line), message } => "line {line}: {message}"
@@ -116,12 +118,12 @@ fn run(text: Str, cut: Str?, as_csv: Bool) -> u8 {
     return report_error(bad_input, "{needs}, but the pool has {film.pool.with_commas()}")
   }
 
-  proof follows_through(cut, film, plan)
+  proof follows_through(edl_text, film, plan)
   io.with_stdout(add => {
     if as_csv {
       report.write_reads(film, plan, add)
     } else {
-      add(full_report(text, cut, film, plan))
+      add(full_report(text, edl_text, film, plan))
     }
   }) catch e {
     return report_error(output_lost, "the output is incomplete: {e.text()}")
@@ -140,16 +142,16 @@ fn report_unread(name: Str, e: io.Error) -> u8 {
 
 fn main() -> u8 {
   // The claim on `run` is about the whole program: it has the input, the output and the exit code.
-  claim before run(text, cut, as_csv) {
+  claim before run(text, edl_text, as_csv) {
     last io.Reader.read_all returned bytes
       and bytes == text.bytes
       and last cli.read<Options> returned options
       and options.plan == as_csv
-      and (options.edl is none) == (cut is none)
+      and (options.edl is none) == (edl_text is none)
   }
 
-  claim before run(_, cut, _) {
-    if cut is some(text) {
+  claim before run(_, edl_text, _) {
+    if edl_text is some(text) {
       any io.Reader.read_all returned bytes { bytes == text.bytes }
     }
   }
@@ -170,13 +172,13 @@ fn main() -> u8 {
   claim never uses advice.find except [pasting.checked_advice]
 
   options = cli.read<Options>("prefetch") catch e { return cli.report(e) }
-  var cut: Text? = none
+  var edl_text: Text? = none
   if options.edl is some(file) {
     given = io.reader_or_stdin(file.path()).read_all(max_input_bytes) catch e {
       return report_unread("EDL", e)
     }
 
-    cut = given.into_text() else return report_error(bad_input, "the EDL isn't UTF-8 text")
+    edl_text = given.into_text() else return report_error(bad_input, "the EDL isn't UTF-8 text")
   }
 
   bytes = io.reader_or_stdin(options.timeline?.path()).read_all(max_input_bytes) catch e {
@@ -184,5 +186,5 @@ fn main() -> u8 {
   }
 
   text = bytes.utf8() else return report_error(bad_input, "the timeline isn't UTF-8 text")
-  run(text, cut, options.plan)
+  run(text, edl_text, options.plan)
 }

@@ -392,8 +392,8 @@ test "black and its fades are shots that read nothing" with scenarios {
 }
 
 // Runs the tool on this EDL and timeline.
-fn expect_from_edl(cut: Str, drives: Str, expected: CommandResult) {
-  files = [("cut.edl", cut.bytes), ("drives.timeline", drives.bytes)]
+fn expect_from_edl(edl_text: Str, drives: Str, expected: CommandResult) {
+  files = [("cut.edl", edl_text.bytes), ("drives.timeline", drives.bytes)]
   scenarios.run(main, autostart: false, files: files, () => {
     expect run_command("--edl cut.edl drives.timeline") == expected
   })
@@ -465,7 +465,7 @@ test "a picture that's too large is named by its record timecode" with scenarios
 }
 
 test "an EDL may have clip names, a dissolve, a wipe and rapid cuts" with scenarios {
-  cut = """
+  edl_text = """
     TITLE: Feast
     FCM: NON-DROP FRAME
 
@@ -513,7 +513,7 @@ test "an EDL may have clip names, a dissolve, a wipe and rapid cuts" with scenar
     Smooth: the film plays without a stall.
 
     """
-  expect_from_edl(cut.replace("\n", "\r\n"), drives, CommandResult { exit_code: 0, stdout })
+  expect_from_edl(edl_text.replace("\n", "\r\n"), drives, CommandResult { exit_code: 0, stdout })
 }
 
 const two_reels = """
@@ -525,7 +525,7 @@ const two_reels = """
   """
 
 test "an EDL's black, gaps and fades get the report of those typed by hand" with scenarios {
-  cut = """
+  edl_text = """
     TITLE: Fades
     001  BL       V     C        00:00:00:00 00:00:00:00 01:00:00:00 01:00:00:00
     001  A001     V     D    025 10:00:00:00 10:00:02:00 01:00:00:00 01:00:02:00
@@ -534,11 +534,11 @@ test "an EDL's black, gaps and fades get the report of those typed by hand" with
     003  BL       V     D    025 00:00:00:00 00:00:01:00 01:00:05:00 01:00:06:00
     004  BL       V     C        00:00:00:00 00:00:01:00 01:00:06:00 01:00:07:00
     """
-  expect_from_edl(cut, two_reels, CommandResult { exit_code: 0, stdout: fades_report })
+  expect_from_edl(edl_text, two_reels, CommandResult { exit_code: 0, stdout: fades_report })
 }
 
 test "with an EDL, the CSV keeps frame numbers and has no rows for black" with scenarios {
-  cut = """
+  edl_text = """
     001  A001     V     C        01:00:00:24 01:00:01:01 01:00:00:00 01:00:00:02
     002  A001     V     C        01:00:01:01 01:00:01:02 01:00:00:05 01:00:00:06
     """
@@ -551,14 +551,14 @@ test "with an EDL, the CSV keeps frame numbers and has no rows for black" with s
 
     """
   with_tool(() => {
-    scenarios.write_file("cut.edl", cut)
+    scenarios.write_file("cut.edl", edl_text)
     expect run_command("--plan --edl cut.edl", input: input)
       == CommandResult { exit_code: 0, stdout }
   })
 }
 
 test "an EDL is refused with its line" with scenarios {
-  cut = """
+  edl_text = """
     TITLE: Slow motion
     FCM: NON-DROP FRAME
 
@@ -567,17 +567,17 @@ test "an EDL is refused with its line" with scenarios {
     * FROM CLIP NAME: confetti.mov
     M2   A002           012.5                11:00:00:00
     """
-  expect_from_edl(cut, two_reels, refused("EDL line 7: an M2 speed change isn't supported"))
+  expect_from_edl(edl_text, two_reels, refused("EDL line 7: an M2 speed change isn't supported"))
 }
 
 test "the missing clips are named in one message" with scenarios {
-  cut = """
+  edl_text = """
     001  B007     V     C        10:00:00:00 10:00:02:00 01:00:00:00 01:00:02:00
     002  A001     V     C        11:00:00:00 11:00:02:00 01:00:02:00 01:00:04:00
     003  DRONE9   V     C        12:00:00:00 12:00:02:00 01:00:04:00 01:00:06:00
     """
   expected = refused("the timeline lacks 2 clips that the EDL shows: B007, DRONE9")
-  expect_from_edl(cut, two_reels, expected)
+  expect_from_edl(edl_text, two_reels, expected)
 }
 
 const two_cameras_edl = """
@@ -607,7 +607,7 @@ test "a picture line that's quoted from an email isn't skipped" with scenarios {
 }
 
 test "a picture line is planned after a no-break space or a byte order mark" with scenarios {
-  cut = """
+  edl_text = """
     001  A001   V  C  00:00:00:00 00:00:04:00 01:00:00:00 01:00:04:00
     \u{a0} 002  CAM_A  V  C  00:00:00:00 00:00:04:00 01:00:04:00 01:00:08:00
     002  CAM A  A2 C  00:00:00:00 00:00:04:00 01:00:04:00 01:00:08:00
@@ -629,13 +629,13 @@ test "a picture line is planned after a no-break space or a byte order mark" wit
       copy CAM_A 00:00:00:00-00:00:03:24 to usb
 
     """
-  expect_from_edl(cut, two_cameras, CommandResult { exit_code: 1, stdout })
+  expect_from_edl(edl_text, two_cameras, CommandResult { exit_code: 1, stdout })
 }
 
 const slow_drive = "rate 25\npool 200MB\ndrive usb 20MB/s seek 10ms\n"
 
 test "two clips whose names become the same aren't taken for one" with scenarios {
-  cut = """
+  edl_text = """
     001  AX  V  C  00:00:00:00 00:00:04:00 01:00:00:00 01:00:04:00
     * FROM CLIP NAME: take 1.mov
     002  AX  V  C  00:00:00:00 00:00:04:00 01:00:04:00 01:00:08:00
@@ -643,11 +643,11 @@ test "two clips whose names become the same aren't taken for one" with scenarios
     """
   expected =
     refused(`EDL line 3: "take 1.mov" and "take_1.mov" would become one clip, so rename one`)
-  expect_from_edl(cut, "{slow_drive}clip take_1.mov 2MB on usb", expected)
+  expect_from_edl(edl_text, "{slow_drive}clip take_1.mov 2MB on usb", expected)
 }
 
 test "neither the spaces around a name nor a sound's name make a second clip" with scenarios {
-  cut = """
+  edl_text = """
     001  AX  V  C  00:00:00:00 00:00:04:00 01:00:00:00 01:00:04:00
     * FROM CLIP NAME: take 1.mov
     002  AX  V  C  00:00:00:00 00:00:04:00 01:00:04:00 01:00:08:00
@@ -664,11 +664,11 @@ test "neither the spaces around a name nor a sound's name make a second clip" wi
 
     """
   drives = "{slow_drive}clip take_1.mov 2MB on usb"
-  expect_from_edl(cut, drives, CommandResult { exit_code: 0, stdout })
+  expect_from_edl(edl_text, drives, CommandResult { exit_code: 0, stdout })
 }
 
 test "a clip whose name has a direction mark can be listed" with scenarios {
-  cut = """
+  edl_text = """
     001  AX  V  C  00:00:00:00 00:00:04:00 01:00:00:00 01:00:04:00
     * FROM CLIP NAME: x\u{200e}y.mov
     """
@@ -680,8 +680,12 @@ test "a clip whose name has a direction mark can be listed" with scenarios {
     Smooth: the film plays without a stall.
 
     """
-  expect_from_edl(cut, slow_drive, refused("the timeline lacks 1 clip that the EDL shows: x_y.mov"))
-  expect_from_edl(cut, "{slow_drive}clip x_y.mov 2MB on usb", CommandResult {
+  expect_from_edl(
+    edl_text,
+    slow_drive,
+    refused("the timeline lacks 1 clip that the EDL shows: x_y.mov"),
+  )
+  expect_from_edl(edl_text, "{slow_drive}clip x_y.mov 2MB on usb", CommandResult {
     exit_code: 0,
     stdout,
   })
@@ -705,9 +709,9 @@ fn dissolve_from(reel: Str, source: Str) -> Text {
 }
 
 test "a clip that runs past the last frame number beneath a dissolve is refused" with scenarios {
-  cut = dissolve_from("a", each("22222:13:19:02", "22222:13:20:00"))
+  edl_text = dissolve_from("a", each("22222:13:19:02", "22222:13:20:00"))
   expected = refused("EDL line 1: this clip runs past frame 2,000,000,000 beneath the dissolve")
-  expect_from_edl(cut, two_clips, expected)
+  expect_from_edl(edl_text, two_clips, expected)
 }
 
 test "a clip may end on the last frame number beneath a dissolve, and be copied" with scenarios {
@@ -851,7 +855,7 @@ test "with the suggested copy, the pool is filled before the wait is over" with 
 }
 
 test "a wait works with an EDL" with scenarios {
-  cut = """
+  edl_text = """
     TITLE: Vows
     001  BL       V     C        00:00:00:00 00:00:01:00 01:00:00:00 01:00:01:00
     001  A001     V     D    025 10:00:00:00 10:00:04:00 01:00:01:00 01:00:05:00
@@ -865,7 +869,7 @@ test "a wait works with an EDL" with scenarios {
     Smooth: the film plays without a stall.
 
     """
-  expect_from_edl(cut, drives, CommandResult { exit_code: 0, stdout })
+  expect_from_edl(edl_text, drives, CommandResult { exit_code: 0, stdout })
 }
 
 data PrintedRead { bytes: Int, start: Int, ready: Int, shown: Int }
@@ -1015,7 +1019,7 @@ test "a pool that can't hold both frames of a dissolve is refused" with scenario
 }
 
 test "an AX name of BL or AX is a clip like any other" with scenarios {
-  cut = """
+  edl_text = """
     001  AX  A  C  00:00:00:00 00:00:00:02 01:00:00:00 01:00:00:02
     * FROM CLIP NAME: song.wav
     001  AX  V  C  00:00:00:00 00:00:00:01 01:00:00:00 01:00:00:01
@@ -1031,18 +1035,18 @@ test "an AX name of BL or AX is a clip like any other" with scenarios {
 
     """
   with_tool(() => {
-    scenarios.write_file("cut.edl", cut)
+    scenarios.write_file("cut.edl", edl_text)
     expect run_command("--plan --edl cut.edl", input: input)
       == CommandResult { exit_code: 1, stdout }
   })
 }
 
 test "an EDL with too many frames is refused at the line that passes the limit" with scenarios {
-  cut = """
+  edl_text = """
     TITLE: A mistyped hour
     001  vows  V  C  00:00:00:00 00:00:01:00 01:00:00:00 01:00:01:00
     002  vows  V  C  00:00:01:00 00:00:02:00 301:00:01:00 301:00:02:00
     """
   expected = refused("EDL line 3: the shots have more than 25,000,000 frames in all")
-  expect_from_edl(cut, one_clip, expected)
+  expect_from_edl(edl_text, one_clip, expected)
 }

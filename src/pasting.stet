@@ -12,9 +12,9 @@ fn pasted(text: Str, film: Film, found: Advice) -> Text {
 // With the suggested lines at its end, and the same EDL, the timeline is accepted and loses just
 // the promised time. It's still the editor's own film, with the same pool and wait, and none of the
 // listed drives has changed.
-pub spec fn keeps_promise(text: Str, cut: Str?, film: Film, found: Advice?) -> Bool {
+pub spec fn keeps_promise(text: Str, edl_text: Str?, film: Film, found: Advice?) -> Bool {
   promised = found else return true
-  timeline.parse(pasted(text, film, promised), cut) returns after
+  timeline.parse(pasted(text, film, promised), edl_text) returns after
     and advice.loses(after, promised.stall_time)
     and after.shots == film.shots
     and after.record == film.record
@@ -25,14 +25,14 @@ pub spec fn keeps_promise(text: Str, cut: Str?, film: Film, found: Advice?) -> B
     and film.drives.is_prefix_of(after.drives)
 }
 
-// `film` is what the timeline in `text` describes, with the EDL in `cut` if there is one.
-pub fn checked_advice(text: Str, cut: Str?, film: Film, plan: Plan) -> Advice? {
-  claim keeps_promise(text, cut, film, result)
+// `film` is what the timeline in `text` describes, with the EDL in `edl_text` if there is one.
+pub fn checked_advice(text: Str, edl_text: Str?, film: Film, plan: Plan) -> Advice? {
+  claim keeps_promise(text, edl_text, film, result)
   claim advice.has_none_to_spare(film, result)
   claim if result is some(promised) { promised.stall_time < plan.stall_time }
 
   found = try advice.find(film, plan)
-  after = timeline.parse(pasted(text, film, found), cut) catch _ {
+  after = timeline.parse(pasted(text, film, found), edl_text) catch _ {
     panic("the suggested lines can't be read")
   }
 

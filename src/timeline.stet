@@ -53,24 +53,24 @@ fn plain_text(given: Str) -> Text {
   text
 }
 
-pub fn parse(text: Str, cut: Str? = none) -> Film {
-  claim if succeeds { follows_edl(result, cut) }
+pub fn parse(text: Str, edl_text: Str? = none) -> Film {
+  claim if succeeds { follows_edl(result, edl_text) }
   claim if succeeds {
     result.shots.sum(shot => shot.length) <= film.max_shown_frames
   }
 
-  var parser = Parser { has_edl: cut is not none }
+  var parser = Parser { has_edl: edl_text is not none }
   plain = plain_text(text)
   for line in plain.lines() {
     // Every line keeps the count of frames and the index of clips true.
     invariant parser.is_counted() and parser.knows_its_clips()
-    invariant cut is none or (parser.has_edl and parser.shots.is_empty())
+    invariant edl_text is none or (parser.has_edl and parser.shots.is_empty())
 
     parser.line += 1
     parser.add(line.cut('#').0.words().list())
   }
 
-  parser.finish(cut)
+  parser.finish(edl_text)
 }
 
 spec fn Parser.is_counted(self) -> Bool {
@@ -81,9 +81,9 @@ spec fn Parser.knows_its_clips(self) -> Bool {
   every name, index in @clip_names { index < @clips.size and @clips[index].name == name }
 }
 
-// The film has the frames of the EDL in `cut`, at its record timecodes, and no others.
-pub spec fn follows_edl(parsed: Film, cut: Str?) -> Bool {
-  text = cut else return parsed.record is none
+// The film has the frames of the EDL in `edl_text`, at its record timecodes, and no others.
+pub spec fn follows_edl(parsed: Film, edl_text: Str?) -> Bool {
+  text = edl_text else return parsed.record is none
   record = parsed.record else return false
   read_edl(parsed.rate, text) returns lines
     and agree(parsed.shots, parsed.clips, record.start, lines, lines.size)
@@ -291,9 +291,9 @@ fn Parser.frame_number(self, text: Str) -> FrameNumber {
 
 fn incomplete(message: Str) -> Invalid { Invalid { line: none, message } }
 
-fn Parser.finish(take self, cut: Str?) -> Film {
-  proved require @is_counted(), @knows_its_clips(), cut is none or @shots.is_empty()
-  claim if succeeds { follows_edl(result, cut) }
+fn Parser.finish(take self, edl_text: Str?) -> Film {
+  proved require @is_counted(), @knows_its_clips(), edl_text is none or @shots.is_empty()
+  claim if succeeds { follows_edl(result, edl_text) }
   claim if succeeds {
     result.shots.sum(shot => shot.length) <= film.max_shown_frames
   }
@@ -306,7 +306,7 @@ fn Parser.finish(take self, cut: Str?) -> Film {
   rate = @rate else fail incomplete("the timeline needs a line like \"rate 24\"")
   pool = @pool else fail incomplete("the timeline needs a line like \"pool 512MB\"")
   var record: Record? = none
-  if cut is some(text) { record = @conform(read_edl(rate, text)) }
+  if edl_text is some(text) { record = @conform(read_edl(rate, text)) }
   if @shots.is_empty() { fail incomplete("the timeline has no shots") }
   if @shots.all(shot => shot.clip is none) { fail incomplete("the film is only black") }
   parsed = Film {

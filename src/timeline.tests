@@ -3,8 +3,8 @@ import ./samples { Reel, Sketch }
 
 const header = "rate 24\npool 1GB\ndrive usb 90MB/s seek 14ms\nclip market 6MB on usb\n"
 
-fn refusal(text: Str, cut: Str? = none) -> Text {
-  _ = parse(text, cut) catch e {
+fn refusal(text: Str, edl_text: Str? = none) -> Text {
+  _ = parse(text, edl_text) catch e {
     return match e {
       Invalid { line, message } => "{line else 0}: {message}"
       edl.Invalid { line, message } => "EDL {line}: {message}"
@@ -206,8 +206,8 @@ fn edl_line(opening: Str, source: Int, record: Int, length: Int) -> Text {
   "{opening} {times.map(time => units.timecode(rate, time)).join(" ")}\n"
 }
 
-fn expect_same_shots(cut: Str, typed: Str, events: Str) {
-  parsed = parse(header, cut)
+fn expect_same_shots(edl_text: Str, typed: Str, events: Str) {
+  parsed = parse(header, edl_text)
   expect parsed.shots == parse(header + typed).shots
   expect parsed.record?.events.join(" ") == events
 }
@@ -227,25 +227,25 @@ test "a C line is part of the previous shot only if it has no length and continu
 }
 
 test "BL and the gaps beside it are one shot of black" {
-  cut = edl_line("1 BL V C", 7, 100, 2)
+  edl_text = edl_line("1 BL V C", 7, 100, 2)
     + edl_line("2 BL V C", 0, 105, 2)
     + edl_line("3 BL V C", 0, 110, 0)
     + edl_line("3 market V D 004", 0, 110, 6)
-  expect_same_shots(cut, "black 14\ndissolve 4\nshot market 0-5", "1 3")
+  expect_same_shots(edl_text, "black 14\ndissolve 4\nshot market 0-5", "1 3")
 }
 
 test "the film runs from the first picture to the last" {
-  cut = edl_line("1 song A C", 0, 0, 900)
+  edl_text = edl_line("1 song A C", 0, 0, 900)
     + edl_line("2 unlisted V C", 0, 50, 0)
     + edl_line("3 market V C", 0, 100, 10)
     + edl_line("4 BL V C", 0, 500, 0)
-  expect_same_shots(cut, "shot market 0-9", "3")
-  expect parse(header, cut).record?.start == 100
+  expect_same_shots(edl_text, "shot market 0-9", "3")
+  expect parse(header, edl_text).record?.start == 100
 }
 
 test "an EDL's lines are counted however they end" (ending: Break) {
-  cut = "\u{feff}{edl_line("1 market V C", 0, 0, 1)}\nM2".replace("\n", ending.text)
-  expect refusal(header, cut) == "EDL 3: an M2 speed change isn't supported"
+  edl_text = "\u{feff}{edl_line("1 market V C", 0, 0, 1)}\nM2".replace("\n", ending.text)
+  expect refusal(header, edl_text) == "EDL 3: an M2 speed change isn't supported"
 }
 
 test "a timeline that has an EDL can't have shots too" {
@@ -260,12 +260,13 @@ test "an EDL needs a picture that isn't black" {
 }
 
 test "the clips that the timeline lacks are all named, once each" {
-  var cut = ""
+  var edl_text = ""
   for index, reel in ["B007", "market", "DRONE9", "B007"] {
-    cut.add(edl_line("{index} {reel} V C", 0, index, 1))
+    edl_text.add(edl_line("{index} {reel} V C", 0, index, 1))
   }
 
-  expect refusal(header, cut) == "0: the timeline lacks 2 clips that the EDL shows: B007, DRONE9"
+  expect refusal(header, edl_text)
+    == "0: the timeline lacks 2 clips that the EDL shows: B007, DRONE9"
 }
 
 // The text with each of its words made long, in several ways. Leading zeros keep a number's value.
