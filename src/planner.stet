@@ -39,18 +39,40 @@ pub fn make(film: Film) -> Plan {
   (position, bytes) = expanded.largest_picture()
   if bytes > film.pool { fail PoolTooSmall { position, bytes } }
 
-  best = unhurried(film, expanded) else search(film, expanded)
+  best = search_within_wait(film, expanded)
   if not rules.check(film, best) { panic("the planner made an unsafe plan") }
   proof rules.no_stall_time_means_smooth(film, best)
   best
 }
 
-// The plan that the film would get without its wait, if that fills the pool in time. Searching with
-// the wait could end at another, since it may cut short the drafts that are compared on the way.
-fn unhurried(film: Film, expanded: Footage) -> Plan? {
-  wait = try film.wait
-  plan = search(Film { ..film, wait: none }, expanded)
-  if plan.showings[0].time <= wait { plan } else { none }
+// A wait changes the plan only if the film would start too late without it. So the first search has
+// no wait, which could cut short the drafts that are compared on the way, and so end at another
+// plan.
+fn search_within_wait(film: Film, expanded: Footage) -> Plan {
+  if film.wait is not none {
+    unhurried = search(Film { ..film, wait: none }, expanded)
+    if not starts_too_late(film, unhurried) { return unhurried }
+  }
+
+  search(film, expanded)
+}
+
+fn starts_too_late(film: Film, plan: Plan) -> Bool {
+  film.wait is some(wait) and plan.showings[0].time > wait
+}
+
+// Working backward takes it that all of the pool is read before the first picture is needed. If
+// that starts playback too late, this reads the first picture first, provided that it then starts
+// sooner.
+fn hurry_opening(film: Film, expanded: Footage, take draft: Draft) -> Draft {
+  if not starts_too_late(film, draft.plan) { return draft }
+  order = draft.loads.with_opening_first(draft.order) else return draft
+  plan = playback.simulate(film, expanded, draft.loads, order)
+  if plan.showings[0].time < draft.plan.showings[0].time {
+    Draft { ..draft, order, plan }
+  } else {
+    draft
+  }
 }
 
 // Takes the first smooth plan that a strategy gives, or else the one that loses the least time. If
@@ -112,18 +134,7 @@ fn schedule(film: Film, expanded: Footage, strategy: Strategy, take chosen: Load
   }
 
   plan = playback.simulate(film, expanded, chosen, order)
-
-  // Working backward takes it that all of the pool is read before the first picture is needed.
-  if film.wait is some(wait)
-      and plan.showings[0].time > wait
-      and chosen.with_opening_first(order) is some(hurried) {
-    other = playback.simulate(film, expanded, chosen, hurried)
-    if other.showings[0].time < plan.showings[0].time {
-      return Draft { strategy, loads: chosen, order: hurried, plan: other }
-    }
-  }
-
-  Draft { strategy, loads: chosen, order, plan }
+  hurry_opening(film, expanded, Draft { strategy, loads: chosen, order, plan })
 }
 
 fn with_head_start(film: Film, expanded: Footage, draft: Draft) -> Plan? {
