@@ -1,5 +1,5 @@
 // Makes the plan for a film.
-import ./backward { Tuning }
+import ./backward { Caution, Tuning }
 import ./film { Film }
 import ./footage { Footage }
 import ./head_start
@@ -13,16 +13,31 @@ import ./rules
 // The film's largest picture, which doesn't fit in the pool.
 pub data PoolTooSmall { position: Int, bytes: Int }
 
+type Eighths = Int where 0 <= it <= 8
+
+fn share_of(pool: Int, eighths: Eighths) -> Int { pool * eighths / 8 }
+
+// A Tuning for a pool of any size, with shares of the pool where that has bytes.
+data Shares { patience: Eighths, crowded: Eighths, caution: Caution = 1 }
+
+fn Shares.tuning(self, pool: Int) -> Tuning {
+  Tuning {
+    patience: share_of(pool, @patience),
+    crowded: share_of(pool, @crowded),
+    caution: @caution,
+  }
+}
+
 // Kept frames and large groups save work, but take room that prefetching may need. Reading rapid
 // cuts early fills the pool, but costs seeks that an overworked drive can't spare. So the later
 // strategies give these up, and the last is what a player with no planner would do.
-table Strategy  | keeps_repeats: Bool | tuning_in_eighths: Tuning? {
-  cautious      | true                | Tuning { patience: 4, crowded: 0, caution: 8 }
-  large_groups  | true                | Tuning { patience: 4, crowded: 0 }
-  small_groups  | true                | Tuning { patience: 1, crowded: 4 }
-  fewer_top_ups | true                | Tuning { patience: 1, crowded: 7 }
-  no_top_ups    | true                | Tuning { patience: 0, crowded: 8 }
-  no_repeats    | false               | Tuning { patience: 0, crowded: 4 }
+table Strategy  | keeps_repeats: Bool | shares: Shares? {
+  cautious      | true                | Shares { patience: 4, crowded: 0, caution: 8 }
+  large_groups  | true                | Shares { patience: 4, crowded: 0 }
+  small_groups  | true                | Shares { patience: 1, crowded: 4 }
+  fewer_top_ups | true                | Shares { patience: 1, crowded: 7 }
+  no_top_ups    | true                | Shares { patience: 0, crowded: 8 }
+  no_repeats    | false               | Shares { patience: 0, crowded: 4 }
   display_order | false               | none
 }
 
@@ -106,7 +121,7 @@ fn keeping_more(film: Film, expanded: Footage, draft: Draft) -> Draft? {
   rereads = keeping.costly_rereads(film, expanded, draft.loads, draft.order, draft.plan)
   var best: Draft? = none
   for eighths in 1..=8 {
-    chosen = keeping.keep(expanded, draft.loads, rereads, film.pool * eighths / 8)
+    chosen = keeping.keep(expanded, draft.loads, rereads, share_of(film.pool, eighths))
     if chosen.all.size >= (best?.loads.all.size else draft.loads.all.size) { continue }
     other = schedule(film, expanded, draft.strategy, chosen)
     if best is some(smaller) and other.plan.stall_time > smaller.plan.stall_time { break }
@@ -124,12 +139,8 @@ fn attempt(film: Film, expanded: Footage, strategy: Strategy) -> Draft {
 }
 
 fn schedule(film: Film, expanded: Footage, strategy: Strategy, take chosen: Loads) -> Draft {
-  order = match strategy.tuning_in_eighths {
-    some(eighths) => {
-      patience = film.pool * eighths.patience / 8
-      crowded = film.pool * eighths.crowded / 8
-      backward.order_reads(film, expanded, chosen, Tuning { ..eighths, patience, crowded })
-    }
+  order = match strategy.shares {
+    some(shares) => backward.order_reads(film, expanded, chosen, shares.tuning(film.pool))
     none => chosen.in_display_order()
   }
 
