@@ -93,22 +93,22 @@ fn hurry_opening(film: Film, expanded: Footage, take draft: Draft) -> Draft {
 // Takes the first smooth plan that a strategy gives, or else the one that loses the least time. If
 // that stalls even with a head start, it keeps more repeats, provided that it then loses less.
 fn search(film: Film, expanded: Footage) -> Plan {
-  var best = attempt(film, expanded, Strategy.all[0])
+  var best = draft_for_strategy(film, expanded, Strategy.all[0])
   for strategy in Strategy.all[1..] {
     if best.plan.stall_time == 0 { break }
-    other = attempt(film, expanded, strategy)
+    other = draft_for_strategy(film, expanded, strategy)
     if other.plan.stall_time < best.plan.stall_time { best = other }
   }
 
-  plan = finish(film, expanded, best)
+  plan = with_head_start_if_better(film, expanded, best)
   if plan.stall_time == 0 { return plan }
   thrifty = keeping_more(film, expanded, best) else return plan
-  other = finish(film, expanded, thrifty)
+  other = with_head_start_if_better(film, expanded, thrifty)
   if other.stall_time < plan.stall_time { other } else { plan }
 }
 
 // Gives the draft's slow drives a head start, if that helps.
-fn finish(film: Film, expanded: Footage, draft: Draft) -> Plan {
+fn with_head_start_if_better(film: Film, expanded: Footage, draft: Draft) -> Plan {
   reordered = with_head_start(film, expanded, draft) else return draft.plan
   if merit(film, reordered) > merit(film, draft.plan) { reordered } else { draft.plan }
 }
@@ -123,7 +123,7 @@ fn keeping_more(film: Film, expanded: Footage, draft: Draft) -> Draft? {
   for eighths in 1..=8 {
     chosen = keeping.keep(expanded, draft.loads, rereads, share_of(film.pool, eighths))
     if chosen.all.size >= (best?.loads.all.size else draft.loads.all.size) { continue }
-    other = schedule(film, expanded, draft.strategy, chosen)
+    other = draft_for_loads(film, expanded, draft.strategy, chosen)
     if best is some(smaller) and other.plan.stall_time > smaller.plan.stall_time { break }
     best = other
     if best?.plan.stall_time == 0 { break }
@@ -133,12 +133,14 @@ fn keeping_more(film: Film, expanded: Footage, draft: Draft) -> Draft? {
   if found.plan.stall_time < draft.plan.stall_time { found } else { none }
 }
 
-fn attempt(film: Film, expanded: Footage, strategy: Strategy) -> Draft {
+// Chooses which repeats to keep, as the strategy says, and then drafts a plan for those loads.
+fn draft_for_strategy(film: Film, expanded: Footage, strategy: Strategy) -> Draft {
   chosen = loads.choose(expanded, if strategy.keeps_repeats { film.pool } else { 0 })
-  schedule(film, expanded, strategy, chosen)
+  draft_for_loads(film, expanded, strategy, chosen)
 }
 
-fn schedule(film: Film, expanded: Footage, strategy: Strategy, take chosen: Loads) -> Draft {
+// Orders these loads as the strategy says, and plays them.
+fn draft_for_loads(film: Film, expanded: Footage, strategy: Strategy, take chosen: Loads) -> Draft {
   order = match strategy.shares {
     some(shares) => backward.order_reads(film, expanded, chosen, shares.tuning(film.pool))
     none => chosen.in_display_order()

@@ -58,14 +58,14 @@ test "a loop that fits in the pool is read once" {
 test "large groups give way when prefetching needs their room" {
   shots = "shot c 20-34\nshot b 10-26\ndissolve 14\nshot a 0-20\nshot a 10-23"
   film = on_one_drive("9MB", "40MB/s seek 0ms", shots)
-  expect attempt(film, footage.expand(film), :large_groups).plan.stall_time > 0
+  expect draft_for_strategy(film, footage.expand(film), :large_groups).plan.stall_time > 0
   expect make(film).stall_time == 0
 }
 
 test "kept frames give way when prefetching needs their room" {
   shots = "shot c 0-12\ndissolve 8\nshot c 0-17\nshot a 10-24\nshot c 20-37"
   film = on_one_drive("9MB", "100MB/s seek 70ms", shots)
-  expect attempt(film, footage.expand(film), :small_groups).plan.stall_time > 0
+  expect draft_for_strategy(film, footage.expand(film), :small_groups).plan.stall_time > 0
   expect make(film).stall_time == 0
 }
 
@@ -92,7 +92,7 @@ test "playback starts by the end of the wait, if the drives can read one picture
   wait = film.wait else 0
   film.wait = wait
   limit = max(wait, busy.max() else panic("a film has a drive"))
-  expect attempt(film, footage.expand(film), strategy).plan.showings[0].time <= limit
+  expect draft_for_strategy(film, footage.expand(film), strategy).plan.showings[0].time <= limit
   expect make(film).showings[0].time <= limit
 }
 
@@ -206,14 +206,14 @@ fn plain_times(film: Film) -> List<Int> {
 test "playback matches a plain player, and the plan never loses more time" (sketch: Sketch) {
   film = sketch.film()
   plain = plain_times(film)
-  unplanned = attempt(film, footage.expand(film), :display_order).plan
+  unplanned = draft_for_strategy(film, footage.expand(film), :display_order).plan
   expect unplanned.showings.map(showing => showing.time) == plain
   expect make(film).stall_time <= plain[plain.size - 1] - plain[0] - film.rate.due(plain.size - 1)
 }
 
 test "every strategy gives a safe plan" (sketch: Sketch, strategy: Strategy) {
   film = sketch.film()
-  expect rules.check(film, attempt(film, footage.expand(film), strategy).plan)
+  expect rules.check(film, draft_for_strategy(film, footage.expand(film), strategy).plan)
 }
 
 test "every share of kept frames gives a safe plan" (
@@ -223,10 +223,10 @@ test "every share of kept frames gives a safe plan" (
 ) {
   film = sketch.film()
   expanded = footage.expand(film)
-  draft = attempt(film, expanded, strategy)
+  draft = draft_for_strategy(film, expanded, strategy)
   rereads = keeping.costly_rereads(film, expanded, draft.loads, draft.order, draft.plan)
   chosen = keeping.keep(expanded, draft.loads, rereads, film.pool * twelfths / 12)
-  expect rules.check(film, schedule(film, expanded, strategy, chosen).plan)
+  expect rules.check(film, draft_for_loads(film, expanded, strategy, chosen).plan)
 }
 
 test "keeping more changes a plan only if the film repeats a frame and loses less time" (
@@ -234,9 +234,9 @@ test "keeping more changes a plan only if the film repeats a frame and loses les
 ) {
   film = sketch.film()
   expanded = footage.expand(film)
-  drafts = Strategy.all.map(strategy => attempt(film, expanded, strategy))
+  drafts = Strategy.all.map(strategy => draft_for_strategy(film, expanded, strategy))
   best = drafts.min_by(draft => draft.plan.stall_time) else panic("there's a strategy")
-  before = finish(film, expanded, best)
+  before = with_head_start_if_better(film, expanded, best)
   after = search(film, expanded)
   has_repeats = expanded.frames.size < film.shots.sum(shot => shot.length)
   expect after == before or (has_repeats and after.stall_time < before.stall_time)
@@ -248,7 +248,7 @@ test "a head start loses no time, and keeps each drive's order" (
 ) {
   film = montage.film()
   expanded = footage.expand(film)
-  before = attempt(film, expanded, strategy)
+  before = draft_for_strategy(film, expanded, strategy)
   after = with_head_start(film, expanded, before) else return
   expect rules.check(film, after)
   for position, showing in after.showings {
@@ -272,7 +272,7 @@ test "a head start never leaves the runs with less in all, unless it saves time"
 ) {
   film = montage.film()
   expanded = footage.expand(film)
-  drafts = Strategy.all.map(strategy => attempt(film, expanded, strategy).plan)
+  drafts = Strategy.all.map(strategy => draft_for_strategy(film, expanded, strategy).plan)
   before = drafts.min_by(plan => plan.stall_time) else panic("there's a strategy")
   after = search(film, expanded)
   expect after.stall_time < before.stall_time
