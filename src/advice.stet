@@ -72,14 +72,17 @@ data Piece { shot: Size, start: Int, end: Int, faster: File, is_chosen: Bool = f
 
 // How drives are compared. One with a high speed and a long seek reads a whole piece soonest, but
 // may be too slow where a small pool makes it seek again and again.
-type Seeks = per_piece | per_frame
+type Ranking = seek_per_piece | seek_per_frame
+
+// Where playback stalled, and the index of the shot whose frame it waited for.
+data LatePicture { position: Size, shot: Size }
 
 // Returns none if no copy was found that shortens the stalls.
 pub fn find(film: Film, plan: Plan) -> Advice? {
   claim is_true(film, plan, result)
   claim has_none_to_spare(film, result)
 
-  without_spares(film, try search_all(film, plan))
+  without_spares(film, try search_listed_then_new_drive(film, plan))
 }
 
 // Leaves out spare copies one at a time. That can make another needed, or spare, so all that are
@@ -159,13 +162,14 @@ fn replan(film: Film) -> Plan {
   planner.make(film) catch _ { panic("copies don't change what the pool must hold") }
 }
 
-fn search_all(film: Film, plan: Plan) -> Advice? {
+// Offers a new drive only if the listed ones leave stalls, and it leaves less.
+fn search_listed_then_new_drive(film: Film, plan: Plan) -> Advice? {
   claim is_true(film, plan, result)
 
-  with_listed = search_drives(film, plan, none)
+  with_listed = search_by_each_ranking(film, plan, none)
   if with_listed?.stall_time == 0 { return with_listed }
   drive = drive_to_get(film) else return with_listed
-  better(with_listed, search_drives(film, plan, drive))
+  better(with_listed, search_by_each_ranking(film, plan, drive))
 }
 
 // The advice that leaves less time in stalls, or the first if they tie.
@@ -180,30 +184,38 @@ fn extended(film: Film, new_drive: Drive?, copies: [File]) -> Film {
   result
 }
 
-fn search_drives(film: Film, plan: Plan, new_drive: Drive?) -> Advice? {
+// Tries the drives that read a piece soonest, and then those that do with a seek for every frame.
+fn search_by_each_ranking(film: Film, plan: Plan, new_drive: Drive?) -> Advice? {
   claim is_true(film, plan, result)
 
   equipped = extended(film, new_drive, [])
-  pieces = pieces_to_speed_up(equipped, plan, :per_piece)
-  first = search(film, plan, new_drive, pieces)
+  pieces = pieces_to_speed_up(equipped, plan, :seek_per_piece)
+  first = copy_ever_more_pieces(film, plan, new_drive, pieces)
   if first?.stall_time == 0 { return first }
 
-  other_pieces = pieces_to_speed_up(equipped, plan, :per_frame)
+  other_pieces = pieces_to_speed_up(equipped, plan, :seek_per_frame)
   if other_pieces == pieces { return first }
-  better(first, search(film, plan, new_drive, other_pieces))
+  better(first, copy_ever_more_pieces(film, plan, new_drive, other_pieces))
 }
 
-fn search(film: Film, plan: Plan, new_drive: Drive?, take pieces: List<Piece>) -> Advice? {
+// Copies more of the pieces in each round, until the film is smooth or all have been tried. Returns
+// the round that lost the least time.
+fn copy_ever_more_pieces(
+  film: Film,
+  plan: Plan,
+  new_drive: Drive?,
+  take pieces: List<Piece>,
+) -> Advice? {
   claim is_true(film, plan, result)
 
-  var late = blame(film, plan), best: Advice? = none, round = 0, margin = 0
+  var late = late_pictures(film, plan), best: Advice? = none, round = 0, margin = 0
   while not late.is_empty() {
     invariant is_true(film, plan, best)
 
     if choose(edit pieces, late, margin) {
       copies = merge(pieces.filter(piece => piece.is_chosen).map(piece => piece.faster))
       trial = replan(extended(film, new_drive, copies))
-      late = blame(film, trial)
+      late = late_pictures(film, trial)
       if trial.stall_time < (best?.stall_time else plan.stall_time) {
         best = Advice { new_drive, copies, stall_time: trial.stall_time }
       }
@@ -217,20 +229,20 @@ fn search(film: Film, plan: Plan, new_drive: Drive?, take pieces: List<Piece>) -
   best
 }
 
-// Each stall's position, and the shot that was late.
-fn blame(film: Film, plan: Plan) -> List<(Int, Int)> {
-  stalls.find(film, plan).map(stall => (Int(stall.position), Int(stall.shot(film, plan))))
+fn late_pictures(film: Film, plan: Plan) -> List<LatePicture> {
+  stalls.find(film, plan)
+    .map(stall => LatePicture { position: stall.position, shot: stall.shot(film, plan) })
 }
 
 // Chooses the pieces that were late, or else are within the margin of a stall. Returns whether any
 // of them is new.
-fn choose(edit pieces: [Piece], late: [(Int, Int)], margin: Int) -> Bool {
+fn choose(edit pieces: [Piece], late: [LatePicture], margin: Int) -> Bool {
   var has_new = false
   for edit piece in pieces {
     if piece.is_chosen { continue }
-    from = late.partition_point(((position, _)) => position < piece.start - margin)
-    to = late.partition_point(((position, _)) => position < piece.end + margin)
-    piece.is_chosen = late[from..to].any(((_, shot)) => margin > 0 or shot == piece.shot)
+    from = late.partition_point(picture => picture.position < piece.start - margin)
+    to = late.partition_point(picture => picture.position < piece.end + margin)
+    piece.is_chosen = late[from..to].any(picture => margin > 0 or picture.shot == piece.shot)
     has_new = has_new or piece.is_chosen
   }
 
@@ -238,7 +250,7 @@ fn choose(edit pieces: [Piece], late: [(Int, Int)], margin: Int) -> Bool {
 }
 
 // The pieces that some drive would read faster than the drives that have them now.
-fn pieces_to_speed_up(film: Film, plan: Plan, seeks: Seeks) -> List<Piece> {
+fn pieces_to_speed_up(film: Film, plan: Plan, ranking: Ranking) -> List<Piece> {
   var pieces = List<Piece>()
   piece_length = piece_seconds * film.rate.nominal()
   for index, shot in film.shots {
@@ -246,7 +258,7 @@ fn pieces_to_speed_up(film: Film, plan: Plan, seeks: Seeks) -> List<Piece> {
     for start in shot.start..shot.end() by piece_length {
       end = min(start + piece_length, shot.end())
       bytes = film.clips[clip].frame_bytes
-      frames_per_seek = if seeks is :per_piece { end - start } else { 1 }
+      frames_per_seek = if ranking is :seek_per_piece { end - start } else { 1 }
       times = film.drives.map(drive => drive.seek + drive.transfer_time(bytes) * frames_per_seek)
       fastest = times.find_min_by(time => time) else panic("a film has a drive")
 

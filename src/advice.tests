@@ -101,7 +101,7 @@ fn plainly_weighed(film: Film, take advice: Advice) -> Advice {
 test "the copies that stay are those that plain weighing leaves" (sketch: Sketch) {
   film = sketch.film()
   plan = planner.make(film)
-  found = search_all(film, plan) else return
+  found = search_listed_then_new_drive(film, plan) else return
   expect find(film, plan) == plainly_weighed(film, found)
 }
 
