@@ -1,3 +1,4 @@
+import ./model
 import ./report
 import ./samples { Sketch }
 import ./timeline
@@ -11,7 +12,7 @@ test "pasting the suggested lines does just what the report says" (sketch: Sketc
   found = find(film, plan)
 
   // With room for two of the largest pictures, a fast enough drive always keeps up.
-  if film.pool >= 2 * samples.largest_picture(film) { expect found?.stall_time == 0 }
+  if film.pool >= 2 * model.largest_picture(film) { expect found?.stall_time == 0 }
 
   if found is some(advice) {
     expect advice.stall_time < plan.stall_time

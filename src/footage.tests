@@ -1,3 +1,4 @@
+import ./model
 import ./samples { Sketch }
 
 test "overlapping shots share their ids" {
@@ -16,11 +17,11 @@ test "each picture has the frames of the shots that cover it" (sketch: Sketch) {
   sources = footage.frames.map(frame => (Int(film.files[frame.file].clip), Int(frame.number)))
   expect sources.is_sorted() and Set.of(sources).size == sources.size
   expect footage.frames.map(frame => Int(frame.file))
-    == sources.map(((clip, number)) => samples.file_of(film, clip, number))
+    == sources.map(((clip, number)) => model.file_of(film, clip, number))
   expect footage.pictures.size == film.length()
   expect footage.pictures.sum(picture => picture.duration) == film.rate.due(film.length())
   for position, picture in footage.pictures {
-    wanted = samples.frames_at(film, position)
+    wanted = model.frames_at(film, position)
     expect wanted.size <= 2
     expect picture.frames.map(frames => sources[frames[0]]) == wanted.first()
     expect picture.frames.map(frames => sources[frames[1]]) == wanted.last()

@@ -1,3 +1,4 @@
+import ./model
 import ./samples { Sketch, Small }
 
 test "a repeat is kept only if what comes between fits too" {
@@ -16,7 +17,7 @@ test "the kept frames match a plain search of the timeline" (sketch: Sketch, meg
   film = sketch.film()
   reach = megabytes * 2_000_000
   chosen = choose(footage.expand(film), reach)
-  shown = List.filled_by(film.length(), position => samples.frames_at(film, position))
+  shown = List.filled_by(film.length(), position => model.frames_at(film, position))
   for position, frames in shown {
     for layer, frame in frames {
       var is_kept = false

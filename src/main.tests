@@ -1,5 +1,6 @@
 // These tests run the real main on a simulated machine.
 import server/scenarios { CommandResult, run_command }
+import ./model
 import ./samples { Sketch }
 import ./units
 
@@ -158,7 +159,7 @@ test "the CSV has the checked plan's reads, in order of their starts" (sketch: S
   var rows = List<(Int, Text)>()
   for index, read in made.reads {
     file = drawn.files[read.file]
-    shown = made.showings.first_where(showing => samples.reads_of(showing).has(index))?.time else -1
+    shown = made.showings.first_where(showing => model.reads_of(showing).has(index))?.time else -1
     frame = "{drawn.drives[file.drive].name},{drawn.clips[file.clip].name},{read.number}"
     rows.push((read.start, "{frame},{read.start},{read.ready},{shown},{read.discard}"))
   }

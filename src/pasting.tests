@@ -1,5 +1,6 @@
 import ./planner
-import ./samples { Reel, Sketch }
+import ./sample_edls { DrawnEdl }
+import ./samples { Sketch }
 
 // The claim allows a check that always panics, and this is the text that's likeliest to trip it.
 test "the lines can be pasted however the timeline ends, and whatever its names are" {
@@ -17,9 +18,9 @@ test "the lines for a drawn film pass the check" (sketch: Sketch) {
   expect checked_advice(sketch.text(), none, film, plan) == advice.find(film, plan)
 }
 
-test "the lines for a drawn EDL pass the check" (reel: Reel) {
-  if not reel.has_footage() { return }
-  film = timeline.parse(reel.equipment(), reel.edl())
+test "the lines for a drawn EDL pass the check" (drawn: DrawnEdl) {
+  if not drawn.has_footage() { return }
+  film = timeline.parse(drawn.equipment(), drawn.text())
   plan = planner.make(film) catch _ { return }  // The pool was drawn for other shots.
-  expect checked_advice(reel.equipment(), reel.edl(), film, plan) == advice.find(film, plan)
+  expect checked_advice(drawn.equipment(), drawn.text(), film, plan) == advice.find(film, plan)
 }

@@ -1,3 +1,4 @@
+import ./model
 import ./samples { ClipName, Montage, Sketch, Small, Tiny, on_one_drive }
 import ./timeline
 
@@ -30,10 +31,10 @@ test "the pool has to hold both frames of a dissolve" {
 
 test "a film is refused only if a picture is larger than the pool" (sketch: Sketch) {
   film = sketch.film()
-  bytes = samples.largest_picture(film)
+  bytes = model.largest_picture(film)
   expect make(Film { ..film, pool: bytes }) succeeds
 
-  sizes = List.filled_by(film.length(), position => samples.bytes_at(film, position))
+  sizes = List.filled_by(film.length(), position => model.bytes_at(film, position))
   position = sizes.find(bytes) else panic("some picture is the largest")
   expect make(Film { ..film, pool: bytes - 1 }) fails PoolTooSmall { position, bytes }
 }
@@ -83,8 +84,8 @@ test "playback starts by the end of the wait, if the drives can read one picture
 ) {
   var film = sketch.film()
   var busy = List.filled(film.drives.size, 0)
-  for (clip, number) in Set.of(samples.frames_at(film, 0)) {
-    index = film.files[samples.file_of(film, clip, number)].drive
+  for (clip, number) in Set.of(model.frames_at(film, 0)) {
+    index = film.files[model.file_of(film, clip, number)].drive
     drive = film.drives[index]
     busy[index] += drive.seek + drive.transfer_time(film.clips[clip].frame_bytes)
   }
@@ -169,9 +170,9 @@ data PlainRead { position: Int, file: Int, number: Int, bytes: Int, drive: Int, 
 fn plain_times(film: Film) -> List<Int> {
   var wanted = List<PlainRead>()
   for position in 0..film.length() {
-    for (clip, number) in Set.of(samples.frames_at(film, position)) {
+    for (clip, number) in Set.of(model.frames_at(film, position)) {
       bytes = film.clips[clip].frame_bytes
-      file = samples.file_of(film, clip, number)
+      file = model.file_of(film, clip, number)
       drive = film.files[file].drive
       wanted.push(PlainRead { position, file, number, bytes, drive, ready: 0 })
     }

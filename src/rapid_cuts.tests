@@ -1,4 +1,5 @@
 import ./film { Clip, Drive, File, max_frames }
+import ./model
 import ./planner
 import ./samples { FrameSize, Montage, Sketch, on_one_drive }
 import ./timeline
@@ -63,7 +64,7 @@ test "the runs match a plain search of the shots" (sketch: Sketch, montage: Mont
 test "the pool is as full as the drives can make it in the planned order" (montage: Montage) {
   film = montage.film()
   plan = planner.make(film)
-  stays = samples.earliest_stays(film, plan)
+  stays = model.earliest_stays(film, plan)
   runs = find(film, plan)
   expect runs.first()?.start == film.shots[2].start
   for run in runs {
@@ -87,7 +88,7 @@ test "drives with time to spare fill the pool to within a frame" (montage: Monta
     waiting = plan.reads.filter(read => read.ready > plan.showings[run.start].time)
     largest = waiting.map(read => film.clips[film.files[read.file].clip].frame_bytes).max()
       else continue  // The rest of the film is in the pool.
-    expect run.buffered + samples.bytes_at(film, run.start - 1) + largest > film.pool
+    expect run.buffered + model.bytes_at(film, run.start - 1) + largest > film.pool
   }
 }
 

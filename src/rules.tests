@@ -1,3 +1,4 @@
+import ./model
 import ./planner
 import ./samples { Sketch, on_one_drive }
 
@@ -83,7 +84,7 @@ test "a plan that ignores the copies is accepted only if none has its frames" (s
   film = sketch.film()
   made = planner.make(Sketch { ..sketch, copies: [] }.film())
   expect check(film, made)
-    == made.reads.all(read => samples.file_of(film, read.file, read.number) == read.file)
+    == made.reads.all(read => model.file_of(film, read.file, read.number) == read.file)
 }
 
 test "playback that starts before the wait is over, or needlessly after it, is rejected" {

@@ -1,5 +1,7 @@
+import ./model
 import ./planner
-import ./samples { Reel, Sketch }
+import ./sample_edls { DrawnEdl, edl_line }
+import ./samples { Sketch }
 
 const header = "rate 24\npool 1GB\ndrive usb 90MB/s seek 14ms\nclip market 6MB on usb\n"
 
@@ -199,13 +201,6 @@ test "sizes that the planner couldn't add up are refused" {
     == "6: the shots have more than 1000000TB in all"
 }
 
-// Writes a picture line at 24 a second, from the frame numbers of its ins and its length.
-fn edl_line(opening: Str, source: Int, record: Int, length: Int) -> Text {
-  rate = Rate { pictures: 24, seconds: 1 }
-  times = [source, source + length, record, record + length]
-  "{opening} {times.map(time => units.timecode(rate, time)).join(" ")}\n"
-}
-
 fn expect_same_shots(edl_text: Str, typed: Str, events: Str) {
   parsed = parse(header, edl_text)
   expect parsed.shots == parse(header + typed).shots
@@ -346,15 +341,15 @@ test "an EDL's frames count toward the limit on their size" {
     == "EDL 1: the shots have more than 1000000TB in all"
 }
 
-test "at each record timecode, the plan shows just what a drawn EDL does" (reel: Reel) {
-  if not reel.has_footage() {
-    expect parse(reel.equipment(), reel.edl()) fails Invalid { line: none, .. }
+test "at each record timecode, the plan shows just what a drawn EDL does" (drawn: DrawnEdl) {
+  if not drawn.has_footage() {
+    expect parse(drawn.equipment(), drawn.text()) fails Invalid { line: none, .. }
     return
   }
 
-  parsed = parse(reel.equipment(), reel.edl())
+  parsed = parse(drawn.equipment(), drawn.text())
   plan = planner.make(Film { ..parsed, pool: parsed.pool + 6_000_000 })
-  rows = reel.rows().filter(row => row.length + row.beneath > 0)
+  rows = drawn.rows().filter(row => row.length + row.beneath > 0)
   last = rows[rows.size - 1]
   expect parsed.record?.start == rows[0].record
   expect plan.showings.size == last.record + last.length - rows[0].record
@@ -363,14 +358,14 @@ test "at each record timecode, the plan shows just what a drawn EDL does" (reel:
     wanted = rows
       .filter(row => row.record <= time < row.record + row.length + row.beneath)
       .filter_map(row => (Int(try row.clip), row.source + time - row.record))
-    reads = samples.reads_of(showing).map(index => plan.reads[index])
+    reads = model.reads_of(showing).map(index => plan.reads[index])
     shown = reads.map(read => (Int(parsed.files[read.file].clip), Int(read.number)))
     expect shown.first() == wanted.first() and shown.last() == wanted.last()
   }
 }
 
-test "a drawn EDL gives the same film as its shots typed by hand" (reel: Reel) {
-  if not reel.has_footage() { return }
-  parsed = parse(reel.equipment(), reel.edl())
+test "a drawn EDL gives the same film as its shots typed by hand" (drawn: DrawnEdl) {
+  if not drawn.has_footage() { return }
+  parsed = parse(drawn.equipment(), drawn.text())
   expect parse(samples.text_of(parsed)) == Film { ..parsed, record: none }
 }
