@@ -1,11 +1,8 @@
-import ./model
-import ./planner
-import ./sample_edls { DrawnEdl, edl_line }
 import ./samples { Sketch }
 
-const header = "rate 24\npool 1GB\ndrive usb 90MB/s seek 14ms\nclip market 6MB on usb\n"
+pub const header = "rate 24\npool 1GB\ndrive usb 90MB/s seek 14ms\nclip market 6MB on usb\n"
 
-fn refusal(text: Str, edl_text: Str? = none) -> Text {
+pub fn refusal(text: Str, edl_text: Str? = none) -> Text {
   _ = parse(text, edl_text) catch e {
     return match e {
       Invalid { line, message } => "{line else 0}: {message}"
@@ -16,7 +13,7 @@ fn refusal(text: Str, edl_text: Str? = none) -> Text {
   "accepted"
 }
 
-fn after_header(lines: Str) -> Text { refusal(header + lines) }
+pub fn after_header(lines: Str) -> Text { refusal(header + lines) }
 
 test "a dissolve overlaps its two shots" {
   shots = "shot market 10-19  # a comment\r\n\n\tdissolve 4\nshot market 0-5\nshot market 7-7"
@@ -154,12 +151,6 @@ test "a shot that's shorter than its dissolve is refused before a fault on the n
     == "7: this shot is shorter than the dissolve that leads into it"
 }
 
-test "black counts toward the limit on frames" {
-  expect after_header("black 24999999\nshot market 0-0") == "accepted"
-  expect after_header("shot market 0-0\nblack 24999999\nblack 1")
-    == "7: the shots have more than 25,000,000 frames in all"
-}
-
 test "a copy may give timecodes, below the rate" {
   shot = "\nshot market 0-9"
   expect parse("{header}copy market 00:00:01:00-01:00:00:23 to usb{shot}")
@@ -190,6 +181,12 @@ test "the limit on frames counts every shot, and can be reached" {
     == "8: the shots have more than 25,000,000 frames in all"
 }
 
+test "black counts toward the limit on frames" {
+  expect after_header("black 24999999\nshot market 0-0") == "accepted"
+  expect after_header("shot market 0-0\nblack 24999999\nblack 1")
+    == "7: the shots have more than 25,000,000 frames in all"
+}
+
 test "times that the planner couldn't add up are refused" {
   extreme = "drive tape 1B/s seek 9000000000s\nclip huge 500MB on tape\nshot huge 1-20000000"
   expect after_header(extreme)
@@ -199,173 +196,4 @@ test "times that the planner couldn't add up are refused" {
 test "sizes that the planner couldn't add up are refused" {
   expect after_header("clip huge 500000TB on usb\nshot huge 0-99")
     == "6: the shots have more than 1000000TB in all"
-}
-
-fn expect_same_shots(edl_text: Str, typed: Str, events: Str) {
-  parsed = parse(header, edl_text)
-  expect parsed.shots == parse(header + typed).shots
-  expect parsed.record?.events.join(" ") == events
-}
-
-test "a C line is part of the previous shot only if it has no length and continues its frames" {
-  opening = edl_line("1 market V C", 0, 100, 10)
-  (source, length, gap, typed, events) = each(
-    (10, 0, 0, "shot market 0-13", "1 2"),
-    (11, 0, 0, "shot market 0-9\nshot market 11-14", "1 2 2"),
-    (10, 2, 0, "shot market 0-9\nshot market 10-15", "1 2 2"),
-    (10, 0, 3, "shot market 0-9\nblack 3\nshot market 10-13", "1 2 2 2"),
-  )
-
-  outgoing = edl_line("2 market V C", source, 110 + gap, length)
-  incoming = edl_line("2 market V D 004", 50, 110 + gap + length, 6)
-  expect_same_shots(opening + outgoing + incoming, "{typed}\ndissolve 4\nshot market 50-55", events)
-}
-
-test "BL and the gaps beside it are one shot of black" {
-  edl_text = edl_line("1 BL V C", 7, 100, 2)
-    + edl_line("2 BL V C", 0, 105, 2)
-    + edl_line("3 BL V C", 0, 110, 0)
-    + edl_line("3 market V D 004", 0, 110, 6)
-  expect_same_shots(edl_text, "black 14\ndissolve 4\nshot market 0-5", "1 3")
-}
-
-test "the film runs from the first picture to the last" {
-  edl_text = edl_line("1 song A C", 0, 0, 900)
-    + edl_line("2 unlisted V C", 0, 50, 0)
-    + edl_line("3 market V C", 0, 100, 10)
-    + edl_line("4 BL V C", 0, 500, 0)
-  expect_same_shots(edl_text, "shot market 0-9", "3")
-  expect parse(header, edl_text).record?.start == 100
-}
-
-test "an EDL's lines are counted however they end" (ending: Break) {
-  edl_text = "\u{feff}{edl_line("1 market V C", 0, 0, 1)}\nM2".replace("\n", ending.text)
-  expect refusal(header, edl_text) == "EDL 3: an M2 speed change isn't supported"
-}
-
-test "a timeline that has an EDL can't have shots too" {
-  line = each("shot market 0-9", "black 5", "dissolve 5")
-  expect refusal(header + line, edl_line("1 market V C", 0, 0, 1))
-    == "5: the EDL gives the shots, so the timeline can't have any"
-}
-
-test "an EDL needs a picture that isn't black" {
-  expect refusal(header, edl_line("1 market A C", 0, 0, 5)) == "0: the EDL has no pictures"
-  expect refusal(header, edl_line("1 BL V C", 0, 0, 5)) == "0: the film is only black"
-}
-
-test "the clips that the timeline lacks are all named, once each" {
-  var edl_text = ""
-  for index, reel in ["B007", "market", "DRONE9", "B007"] {
-    edl_text.add(edl_line("{index} {reel} V C", 0, index, 1))
-  }
-
-  expect refusal(header, edl_text)
-    == "0: the timeline lacks 2 clips that the EDL shows: B007, DRONE9"
-}
-
-// The text with each of its words made long, in several ways. Leading zeros keep a number's value.
-fn with_a_long_word(text: Str) -> List<Text> {
-  zeros = "0".repeat(200)
-  words = text.split(' ').list()
-  var texts = List<Text>()
-  for index, word in words {
-    (head, tail) = (words[..index].join(" "), words[index + 1..].join(" "))
-    for long in ["{zeros}{word}", "{zeros}9{word}", "{word}{zeros}"] {
-      texts.push("{head} {long} {tail}\n")
-    }
-  }
-
-  texts
-}
-
-fn with_long_words(text: Str) -> List<Text> {
-  with_a_long_word(text).flat_map(once => with_a_long_word(once))
-}
-
-fn expect_no_long_word(message: Str) {
-  for word in message.words() { expect word.trim_chars("\"").trim_suffix("...").size <= 60 }
-}
-
-test "no refusal of a timeline repeats a long word, wherever it stands" {
-  line = each(
-    "rate 24",
-    "pool 1GB",
-    "wait 2s",
-    "drive ssd 1GB/s seek 1ms",
-    "clip feast 1MB on usb",
-    "shot market 0-9",
-    "black 5",
-    "dissolve 5",
-    "copy market 0-9 to usb",
-    "copy market 00:00:00:00-00:00:01:00 to usb",
-  )
-
-  for long in with_long_words(line) {
-    expect_no_long_word(refusal(long))
-    expect_no_long_word(after_header("shot market 0-9\n{long}{long}"))
-  }
-}
-
-test "no refusal of an EDL's line repeats a long word, wherever it stands" {
-  lines = each(
-    edl_line("1 market V D 001", 0, 0, 1),
-    edl_line("1 CAM A V C", 0, 0, 1),
-    edl_line("1 V C", 0, 0, 1),
-    edl_line("1 a#1 V C", 0, 0, 1) + edl_line("2 a_1 V C", 0, 1, 1),
-  )
-
-  for long in with_long_words(lines) {
-    message = refusal(header, long)
-    if not message.starts_with("0: the timeline lacks ") { expect_no_long_word(message) }
-  }
-}
-
-test "a clip that the timeline lacks is named whole, however long" {
-  name = "Ìbàdàn".repeat(200)
-  expect refusal(header, edl_line("1 {name} V C", 0, 0, 1))
-    == "0: the timeline lacks 1 clip that the EDL shows: {name}"
-}
-
-test "an EDL's gaps and both sides of its dissolves count toward the limit on frames" {
-  opening = edl_line("1 market V C", 0, 0, 1) + edl_line("2 market V C", 0, 24_999_997, 1)
-  expect refusal(header, opening + edl_line("2 BL V D 001", 0, 24_999_998, 1)) == "accepted"
-  expect refusal(header, opening + edl_line("2 BL V D 001", 0, 24_999_998, 2))
-    == "EDL 3: the shots have more than 25,000,000 frames in all"
-  expect refusal(header, edl_line("1 BL V C", 0, 0, 1) + edl_line("2 BL V C", 0, 1_999_999_999, 1))
-    == "EDL 2: the shots have more than 25,000,000 frames in all"
-}
-
-test "an EDL's frames count toward the limit on their size" {
-  expect refusal(header + "clip huge 500000TB on usb", edl_line("1 huge V C", 0, 0, 3))
-    == "EDL 1: the shots have more than 1000000TB in all"
-}
-
-test "at each record timecode, the plan shows just what a drawn EDL does" (drawn: DrawnEdl) {
-  if not drawn.has_footage() {
-    expect parse(drawn.equipment(), drawn.text()) fails Invalid { line: none, .. }
-    return
-  }
-
-  parsed = parse(drawn.equipment(), drawn.text())
-  plan = planner.make(Film { ..parsed, pool: parsed.pool + 6_000_000 })
-  rows = drawn.rows().filter(row => row.length + row.beneath > 0)
-  last = rows[rows.size - 1]
-  expect parsed.record?.start == rows[0].record
-  expect plan.showings.size == last.record + last.length - rows[0].record
-  for position, showing in plan.showings {
-    time = rows[0].record + position
-    wanted = rows
-      .filter(row => row.record <= time < row.record + row.length + row.beneath)
-      .filter_map(row => (Int(try row.clip), row.source + time - row.record))
-    reads = model.reads_of(showing).map(index => plan.reads[index])
-    shown = reads.map(read => (Int(parsed.files[read.file].clip), Int(read.number)))
-    expect shown.first() == wanted.first() and shown.last() == wanted.last()
-  }
-}
-
-test "a drawn EDL gives the same film as its shots typed by hand" (drawn: DrawnEdl) {
-  if not drawn.has_footage() { return }
-  parsed = parse(drawn.equipment(), drawn.text())
-  expect parse(samples.text_of(parsed)) == Film { ..parsed, record: none }
 }
