@@ -392,12 +392,15 @@ test "black and its fades are shots that read nothing" with scenarios {
   expect_report(input, 0, fades_report)
 }
 
-// Runs the tool on this EDL and timeline.
-fn expect_from_edl(edl_text: Str, drives: Str, expected: CommandResult) {
-  files = [("cut.edl", edl_text.bytes), ("drives.timeline", drives.bytes)]
+// Runs the tool on this EDL and timeline, which are both files.
+fn run_with_edl(edl_text: [u8], drives: Str, options: Str = "") -> CommandResult {
+  files = [("cut.edl", edl_text), ("drives.timeline", drives.bytes)]
+  var printed = CommandResult {}
   scenarios.run(main, autostart: false, files: files, () => {
-    expect run_command("--edl cut.edl drives.timeline") == expected
+    printed = run_command("{options} --edl cut.edl drives.timeline")
   })
+
+  printed
 }
 
 const wedding_edl = """
@@ -444,7 +447,7 @@ test "with an EDL, the report gives record timecodes, events and source timecode
       copy DRONE1 09:00:58:10-09:01:02:09 to laptop
 
     """
-  expect_from_edl(wedding_edl, wedding_drives, CommandResult { exit_code: 1, stdout })
+  expect run_with_edl(wedding_edl, wedding_drives) == CommandResult { exit_code: 1, stdout }
 }
 
 test "the suggested copy makes the same EDL smooth" with scenarios {
@@ -457,12 +460,12 @@ test "the suggested copy makes the same EDL smooth" with scenarios {
     Smooth: the film plays without a stall.
 
     """
-  expect_from_edl(wedding_edl, drives, CommandResult { exit_code: 0, stdout })
+  expect run_with_edl(wedding_edl, drives) == CommandResult { exit_code: 0, stdout }
 }
 
 test "a picture that's too large is named by its record timecode" with scenarios {
   expected = refused("the picture at 01:00:04:00 needs 4,000,000 bytes, but the pool has 3,000,000")
-  expect_from_edl(wedding_edl, wedding_drives.replace("60MB", "3MB"), expected)
+  expect run_with_edl(wedding_edl, wedding_drives.replace("60MB", "3MB")) == expected
 }
 
 test "an EDL may have clip names, a dissolve, a wipe and rapid cuts" with scenarios {
@@ -514,10 +517,12 @@ test "an EDL may have clip names, a dissolve, a wipe and rapid cuts" with scenar
     Smooth: the film plays without a stall.
 
     """
-  expect_from_edl(edl_text.replace("\n", "\r\n"), drives, CommandResult { exit_code: 0, stdout })
+  expect run_with_edl(edl_text.replace("\n", "\r\n"), drives)
+    == CommandResult { exit_code: 0, stdout }
 }
 
-const two_reels = """
+// The equipment of the film in `fades_report`.
+const fades_drives = """
   rate 25
   pool 30MB
   drive usb 40MB/s seek 20ms
@@ -535,7 +540,8 @@ test "an EDL's black, gaps and fades get the report of those typed by hand" with
     003  BL       V     D    025 00:00:00:00 00:00:01:00 01:00:05:00 01:00:06:00
     004  BL       V     C        00:00:00:00 00:00:01:00 01:00:06:00 01:00:07:00
     """
-  expect_from_edl(edl_text, two_reels, CommandResult { exit_code: 0, stdout: fades_report })
+  expect run_with_edl(edl_text, fades_drives)
+    == CommandResult { exit_code: 0, stdout: fades_report }
 }
 
 test "with an EDL, the CSV keeps frame numbers and has no rows for black" with scenarios {
@@ -551,11 +557,7 @@ test "with an EDL, the CSV keeps frame numbers and has no rows for black" with s
     usb,A001,90026,30000000,40000000,240000000,280000000
 
     """
-  with_tool(() => {
-    scenarios.write_file("cut.edl", edl_text)
-    expect run_command("--plan --edl cut.edl", input: input)
-      == CommandResult { exit_code: 0, stdout }
-  })
+  expect run_with_edl(edl_text, input, "--plan") == CommandResult { exit_code: 0, stdout }
 }
 
 test "an EDL is refused with its line" with scenarios {
@@ -568,7 +570,8 @@ test "an EDL is refused with its line" with scenarios {
     * FROM CLIP NAME: confetti.mov
     M2   A002           012.5                11:00:00:00
     """
-  expect_from_edl(edl_text, two_reels, refused("EDL line 7: an M2 speed change isn't supported"))
+  expect run_with_edl(edl_text, fades_drives)
+    == refused("EDL line 7: an M2 speed change isn't supported")
 }
 
 test "the missing clips are named in one message" with scenarios {
@@ -578,17 +581,18 @@ test "the missing clips are named in one message" with scenarios {
     003  DRONE9   V     C        12:00:00:00 12:00:02:00 01:00:04:00 01:00:06:00
     """
   expected = refused("the timeline lacks 2 clips that the EDL shows: B007, DRONE9")
-  expect_from_edl(edl_text, two_reels, expected)
+  expect run_with_edl(edl_text, fades_drives) == expected
 }
 
-const two_cameras_edl = """
+const cam_a_edl = """
   001  A001   V  C  00:00:00:00 00:00:04:00 01:00:00:00 01:00:04:00
   002  CAM_A  V  C  00:00:00:00 00:00:04:00 01:00:04:00 01:00:08:00
   003  A001   V  C  00:00:10:00 00:00:14:00 01:00:08:00 01:00:12:00
 
   """
 
-const two_cameras = """
+// The film stalls if the line for CAM_A is planned, and would be called smooth if it were skipped.
+const cam_a_on_a_slow_drive = """
   rate 25
   pool 20MB
   drive usb 100MB/s seek 10ms
@@ -599,12 +603,12 @@ const two_cameras = """
 
 test "a picture line whose reel has a space isn't taken for sound" with scenarios {
   expected = refused(`EDL line 2: the track "A" is sound, but "V" may mean picture`)
-  expect_from_edl(two_cameras_edl.replace("CAM_A", "CAM A"), two_cameras, expected)
+  expect run_with_edl(cam_a_edl.replace("CAM_A", "CAM A"), cam_a_on_a_slow_drive) == expected
 }
 
 test "a picture line that's quoted from an email isn't skipped" with scenarios {
   expected = refused("EDL line 3: a line with four timecodes must begin with its event number")
-  expect_from_edl(two_cameras_edl.replace("003", "> 003"), two_cameras, expected)
+  expect run_with_edl(cam_a_edl.replace("003", "> 003"), cam_a_on_a_slow_drive) == expected
 }
 
 test "a picture line is planned after a no-break space or a byte order mark" with scenarios {
@@ -630,7 +634,7 @@ test "a picture line is planned after a no-break space or a byte order mark" wit
       copy CAM_A 00:00:00:00-00:00:03:24 to usb
 
     """
-  expect_from_edl(edl_text, two_cameras, CommandResult { exit_code: 1, stdout })
+  expect run_with_edl(edl_text, cam_a_on_a_slow_drive) == CommandResult { exit_code: 1, stdout }
 }
 
 const slow_drive = "rate 25\npool 200MB\ndrive usb 20MB/s seek 10ms\n"
@@ -644,7 +648,7 @@ test "two clips whose names become the same aren't taken for one" with scenarios
     """
   expected =
     refused(`EDL line 3: "take 1.mov" and "take_1.mov" would become one clip, so rename one`)
-  expect_from_edl(edl_text, "{slow_drive}clip take_1.mov 2MB on usb", expected)
+  expect run_with_edl(edl_text, "{slow_drive}clip take_1.mov 2MB on usb") == expected
 }
 
 test "neither the spaces around a name nor a sound's name make a second clip" with scenarios {
@@ -665,7 +669,7 @@ test "neither the spaces around a name nor a sound's name make a second clip" wi
 
     """
   drives = "{slow_drive}clip take_1.mov 2MB on usb"
-  expect_from_edl(edl_text, drives, CommandResult { exit_code: 0, stdout })
+  expect run_with_edl(edl_text, drives) == CommandResult { exit_code: 0, stdout }
 }
 
 test "a clip whose name has a direction mark can be listed" with scenarios {
@@ -681,18 +685,14 @@ test "a clip whose name has a direction mark can be listed" with scenarios {
     Smooth: the film plays without a stall.
 
     """
-  expect_from_edl(
-    edl_text,
-    slow_drive,
-    refused("the timeline lacks 1 clip that the EDL shows: x_y.mov"),
-  )
-  expect_from_edl(edl_text, "{slow_drive}clip x_y.mov 2MB on usb", CommandResult {
-    exit_code: 0,
-    stdout,
-  })
+  expect run_with_edl(edl_text, slow_drive)
+    == refused("the timeline lacks 1 clip that the EDL shows: x_y.mov")
+  expect run_with_edl(edl_text, "{slow_drive}clip x_y.mov 2MB on usb")
+    == CommandResult { exit_code: 0, stdout }
 }
 
-const two_clips = """
+// Has the clips that `dissolve_from` uses, on a drive that keeps up with them.
+const last_frame_drives = """
   rate 25
   pool 20MB
   drive usb 100MB/s seek 10ms
@@ -712,32 +712,34 @@ fn dissolve_from(reel: Str, source: Str) -> Text {
 test "a clip that runs past the last frame number beneath a dissolve is refused" with scenarios {
   edl_text = dissolve_from("a", each("22222:13:19:02", "22222:13:20:00"))
   expected = refused("EDL line 1: this clip runs past frame 2,000,000,000 beneath the dissolve")
-  expect_from_edl(edl_text, two_clips, expected)
+  expect run_with_edl(edl_text, last_frame_drives) == expected
 }
 
 test "a clip may end on the last frame number beneath a dissolve, and be copied" with scenarios {
-  with_tool(() => {
-    scenarios.write_file("cut.edl", dissolve_from("a", "22222:13:19:01"))
-    planned = run_command("--plan --edl cut.edl", input: two_clips)
-    expect planned.exit_code == 0 and planned.stdout.contains("\nusb,a,2000000000,")
-    advised = run_command("--edl cut.edl", input: two_clips.replace("100MB/s", "1MB/s"))
-    expect advised.stdout.contains("  copy a 22222:13:19:01-22222:13:20:00 to ssd\n")
-  })
+  edl_text = dissolve_from("a", "22222:13:19:01")
+  planned = run_with_edl(edl_text, last_frame_drives, "--plan")
+  expect planned.exit_code == 0 and planned.stdout.contains("\nusb,a,2000000000,")
+  advised = run_with_edl(edl_text, last_frame_drives.replace("100MB/s", "1MB/s"))
+  expect advised.stdout.contains("  copy a 22222:13:19:01-22222:13:20:00 to ssd\n")
 }
 
 test "black has no last frame number to run past" with scenarios {
+  expect run_with_edl(dissolve_from("BL", "22222:13:20:00"), last_frame_drives).exit_code == 0
+}
+
+test "beside an EDL, the timeline may come from standard input" with scenarios {
+  options = each("", "--plan")
+  expected = run_with_edl(wedding_edl, wedding_drives, options)
+  expect expected.exit_code == 1
   with_tool(() => {
-    scenarios.write_file("cut.edl", dissolve_from("BL", "22222:13:20:00"))
-    expect run_command("--edl cut.edl", input: two_clips).exit_code == 0
+    scenarios.write_file("cut.edl", wedding_edl)
+    expect run_command("{options} --edl cut.edl", input: wedding_drives) == expected
   })
 }
 
 test "an EDL that can't be read exits with 2" with scenarios {
-  with_tool(() => {
-    expect run_command("--edl x easy") == refused(`"x": no such file or folder`)
-    scenarios.write_file("binary", [u8(0xff)])
-    expect run_command("--edl binary easy") == refused("the EDL isn't UTF-8 text")
-  })
+  with_tool(() => expect run_command("--edl x easy") == refused(`"x": no such file or folder`))
+  expect run_with_edl([u8(0xff)], easy) == refused("the EDL isn't UTF-8 text")
 }
 
 test "the drives go on filling the pool once the wait is over" with scenarios {
@@ -870,7 +872,7 @@ test "a wait works with an EDL" with scenarios {
     Smooth: the film plays without a stall.
 
     """
-  expect_from_edl(edl_text, drives, CommandResult { exit_code: 0, stdout })
+  expect run_with_edl(edl_text, drives) == CommandResult { exit_code: 0, stdout }
 }
 
 data PrintedRead { bytes: Int, start: Int, ready: Int, shown: Int }
@@ -1035,11 +1037,7 @@ test "an AX name of BL or AX is a clip like any other" with scenarios {
     usb,AX,5,60000000,80000000,80000000,120000000
 
     """
-  with_tool(() => {
-    scenarios.write_file("cut.edl", edl_text)
-    expect run_command("--plan --edl cut.edl", input: input)
-      == CommandResult { exit_code: 1, stdout }
-  })
+  expect run_with_edl(edl_text, input, "--plan") == CommandResult { exit_code: 1, stdout }
 }
 
 test "an EDL with too many frames is refused at the line that passes the limit" with scenarios {
@@ -1049,5 +1047,5 @@ test "an EDL with too many frames is refused at the line that passes the limit" 
     002  vows  V  C  00:00:01:00 00:00:02:00 301:00:01:00 301:00:02:00
     """
   expected = refused("EDL line 3: the shots have more than 25,000,000 frames in all")
-  expect_from_edl(edl_text, one_clip, expected)
+  expect run_with_edl(edl_text, one_clip) == expected
 }
