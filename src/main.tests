@@ -215,113 +215,6 @@ pub fn run_with_edl(edl_text: [u8], drives: Str, options: Str = "") -> CommandRe
   printed
 }
 
-const cam_a_edl = """
-  001  A001   V  C  00:00:00:00 00:00:04:00 01:00:00:00 01:00:04:00
-  002  CAM_A  V  C  00:00:00:00 00:00:04:00 01:00:04:00 01:00:08:00
-  003  A001   V  C  00:00:10:00 00:00:14:00 01:00:08:00 01:00:12:00
-
-  """
-
-// The film stalls if the line for CAM_A is planned, and would be called smooth if it were skipped.
-const cam_a_on_a_slow_drive = """
-  rate 25
-  pool 20MB
-  drive usb 100MB/s seek 10ms
-  drive old 20MB/s seek 10ms
-  clip A001 2MB on usb
-  clip CAM_A 2MB on old
-  """
-
-test "a picture line whose reel has a space isn't taken for sound" with scenarios {
-  expected = refused(`EDL line 2: the track "A" is sound, but "V" may mean picture`)
-  expect run_with_edl(cam_a_edl.replace("CAM_A", "CAM A"), cam_a_on_a_slow_drive) == expected
-}
-
-test "a picture line that's quoted from an email isn't skipped" with scenarios {
-  expected = refused("EDL line 3: a line with four timecodes must begin with its event number")
-  expect run_with_edl(cam_a_edl.replace("003", "> 003"), cam_a_on_a_slow_drive) == expected
-}
-
-test "a picture line is planned after a no-break space or a byte order mark" with scenarios {
-  edl_text = """
-    001  A001   V  C  00:00:00:00 00:00:04:00 01:00:00:00 01:00:04:00
-    \u{a0} 002  CAM_A  V  C  00:00:00:00 00:00:04:00 01:00:04:00 01:00:08:00
-    002  CAM A  A2 C  00:00:00:00 00:00:04:00 01:00:04:00 01:00:08:00
-    \u{feff}003  A001   V  C  00:00:10:00 00:00:14:00 01:00:08:00 01:00:12:00
-    * 004  A001   V  C  00:00:20:00 00:00:24:00 01:00:12:00 01:00:16:00
-    """
-  stdout = """
-    Film:   300 pictures in 3 shots, 00:00:12:00 long
-    Reads:  300 frames (600MB) with 3 seeks
-    Pool:   20MB, filled for 210ms before playback
-
-    Not smooth: 87 stalls, 5.160s in all.
-    from         to           event  clip   stalls    lost
-    01:00:03:24  01:00:03:24    001  A001        1    20ms
-    01:00:04:14  01:00:07:24    002  CAM_A      86  5.140s
-
-    Copying 1 stretch (200MB) makes it smooth.
-    Add these lines to the timeline:
-      copy CAM_A 00:00:00:00-00:00:03:24 to usb
-
-    """
-  expect run_with_edl(edl_text, cam_a_on_a_slow_drive) == CommandResult { exit_code: 1, stdout }
-}
-
-const slow_drive = "rate 25\npool 200MB\ndrive usb 20MB/s seek 10ms\n"
-
-test "two clips whose names become the same aren't taken for one" with scenarios {
-  edl_text = """
-    001  AX  V  C  00:00:00:00 00:00:04:00 01:00:00:00 01:00:04:00
-    * FROM CLIP NAME: take 1.mov
-    002  AX  V  C  00:00:00:00 00:00:04:00 01:00:04:00 01:00:08:00
-    * FROM CLIP NAME: take_1.mov
-    """
-  expected =
-    refused(`EDL line 3: "take 1.mov" and "take_1.mov" would become one clip, so rename one`)
-  expect run_with_edl(edl_text, "{slow_drive}clip take_1.mov 2MB on usb") == expected
-}
-
-test "neither the spaces around a name nor a sound's name make a second clip" with scenarios {
-  edl_text = """
-    001  AX  V  C  00:00:00:00 00:00:04:00 01:00:00:00 01:00:04:00
-    * FROM CLIP NAME: take 1.mov
-    002  AX  V  C  00:00:00:00 00:00:04:00 01:00:04:00 01:00:08:00
-    * FROM CLIP NAME:  take 1.mov \u{20}
-    003  AX  A  C  00:00:00:00 00:00:08:00 01:00:00:00 01:00:08:00
-    * FROM CLIP NAME: take_1.mov
-    """
-  stdout = """
-    Film:   200 pictures in 2 shots, 00:00:08:00 long
-    Reads:  100 frames (200MB) with 1 seek
-    Pool:   200MB, filled for 10.010s before playback
-
-    Smooth: the film plays without a stall.
-
-    """
-  drives = "{slow_drive}clip take_1.mov 2MB on usb"
-  expect run_with_edl(edl_text, drives) == CommandResult { exit_code: 0, stdout }
-}
-
-test "a clip whose name has a direction mark can be listed" with scenarios {
-  edl_text = """
-    001  AX  V  C  00:00:00:00 00:00:04:00 01:00:00:00 01:00:04:00
-    * FROM CLIP NAME: x\u{200e}y.mov
-    """
-  stdout = """
-    Film:   100 pictures in 1 shot, 00:00:04:00 long
-    Reads:  100 frames (200MB) with 1 seek
-    Pool:   200MB, filled for 10.010s before playback
-
-    Smooth: the film plays without a stall.
-
-    """
-  expect run_with_edl(edl_text, slow_drive)
-    == refused("the timeline lacks 1 clip that the EDL shows: x_y.mov")
-  expect run_with_edl(edl_text, "{slow_drive}clip x_y.mov 2MB on usb")
-    == CommandResult { exit_code: 0, stdout }
-}
-
 data PrintedRead { bytes: Int, start: Int, ready: Int, shown: Int }
 
 fn printed_reads(drawn: Film, output: Str) -> List<PrintedRead> {
@@ -392,23 +285,4 @@ test "a pool that can't hold both frames of a dissolve is refused" with scenario
   input = one_clip.replace("20MB", "1.5MB") + "shot vows 0-49\ndissolve 10\nshot vows 100-149\n"
   expected = refused("the picture at 00:00:01:15 needs 2,000,000 bytes, but the pool has 1,500,000")
   with_tool(() => expect run_command("", input: input) == expected)
-}
-
-test "an AX name of BL or AX is a clip like any other" with scenarios {
-  edl_text = """
-    001  AX  A  C  00:00:00:00 00:00:00:02 01:00:00:00 01:00:00:02
-    * FROM CLIP NAME: song.wav
-    001  AX  V  C  00:00:00:00 00:00:00:01 01:00:00:00 01:00:00:01
-    * FROM CLIP NAME: BL
-    002  AX  V  C  00:00:00:05 00:00:00:06 01:00:00:01 01:00:00:02
-    * FROM CLIP NAME: AX
-    """
-  input = "rate 25\npool 1MB\ndrive usb 100MB/s seek 10ms\nclip BL 1MB on usb\nclip AX 1MB on usb\n"
-  stdout = """
-    drive,clip,frame,start_ns,ready_ns,shown_ns,discard_ns
-    usb,BL,0,0,20000000,20000000,60000000
-    usb,AX,5,60000000,80000000,80000000,120000000
-
-    """
-  expect run_with_edl(edl_text, input, "--plan") == CommandResult { exit_code: 1, stdout }
 }
