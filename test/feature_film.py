@@ -15,47 +15,61 @@ MB = 10**6
 PICTURES, SECONDS = 24000, 1001
 POOL = 200 * MB
 
-parser = argparse.ArgumentParser()
-parser.add_argument("hours", type=int, nargs="?", default=1)
-parser.add_argument("--unweighed", action="store_true", help="leave spare copies in the advice")
-parser.add_argument("--edl", action="store_true", help="add black, and give the shots as an EDL")
-parser.add_argument("--wait", action="store_true", help="cut the filling short after 500ms")
-args = parser.parse_args()
-
-rng = random.Random(1)
-drives = {f"usb{n}": (60 + 10 * n, 40 + 40 * n) for n in range(4)}  # MB/s, and ms to seek
-drives["raid"] = (900, 1)
-clips = {f"c{n}": (rng.randint(1, 4), f"usb{n % 4}") for n in range(400)}  # MB a frame, and drive
-
-lines = [f"rate {PICTURES}/{SECONDS}", f"pool {POOL}B"]
-lines += [f"drive {name} {speed}MB/s seek {seek}ms" for name, (speed, seek) in drives.items()]
-lines += [f"clip {name} {size}MB on {drive}" for name, (size, drive) in clips.items()]
-if args.wait:
-    lines.append("wait 500ms")
-equipment = list(lines)
-
+Drive = collections.namedtuple("Drive", "speed seek")  # in MB/s and ms
+Clip = collections.namedtuple("Clip", "size drive")  # A frame's size is in MB.
 Shot = collections.namedtuple("Shot", "clip first length start overlap")  # The clip may be BL.
-shots = []
-showings = []  # the position, clip and number of every frame on the screen
-end = unmixed = 0
-while end < args.hours * 3600 * 24:
-    is_rapid = rng.random() < 0.2
-    scene = rng.sample(sorted(clips), 3)
-    for _ in range(rng.randint(5, 80) if is_rapid else rng.randint(1, 8)):
-        length = rng.randint(1, 8) if is_rapid else rng.randint(24, 288)
-        overlap = min(unmixed, length, rng.randint(1, 48)) if rng.random() < 0.15 else 0
-        clip, first = rng.choice(scene), rng.randint(0, 300)
-        if overlap:
-            lines.append(f"dissolve {overlap}")
-        if args.edl and shots and rng.random() < 0.05:
-            clip = "BL"
-            lines.append(f"black {length}")
+Film = collections.namedtuple("Film", "drives clips shots")
+Read = collections.namedtuple("Read", "drive clip frame start ready shown discard")
+
+
+# Drawing a film
+
+
+def draw_film(hours, chance_of_black=0):
+    rng = random.Random(1)
+    drives = {f"usb{n}": Drive(60 + 10 * n, 40 + 40 * n) for n in range(4)}
+    drives["raid"] = Drive(900, 1)
+    clips = {f"c{n}": Clip(rng.randint(1, 4), f"usb{n % 4}") for n in range(400)}
+
+    shots = []
+    end = unmixed = 0
+    while end < hours * 3600 * 24:
+        is_rapid = rng.random() < 0.2
+        scene = rng.sample(sorted(clips), 3)
+        for _ in range(rng.randint(5, 80) if is_rapid else rng.randint(1, 8)):
+            length = rng.randint(1, 8) if is_rapid else rng.randint(24, 288)
+            overlap = min(unmixed, length, rng.randint(1, 48)) if rng.random() < 0.15 else 0
+            clip, first = rng.choice(scene), rng.randint(0, 300)
+            if chance_of_black and shots and rng.random() < chance_of_black:
+                clip = "BL"
+            shots.append(Shot(clip, first, length, end - overlap, overlap))
+            unmixed = length - overlap
+            end += unmixed
+    return Film(drives, clips, shots)
+
+
+# Writing it as a timeline or an EDL
+
+
+def equipment_lines(film):
+    lines = [f"rate {PICTURES}/{SECONDS}", f"pool {POOL}B"]
+    for name, drive in film.drives.items():
+        lines.append(f"drive {name} {drive.speed}MB/s seek {drive.seek}ms")
+    for name, clip in film.clips.items():
+        lines.append(f"clip {name} {clip.size}MB on {clip.drive}")
+    return lines
+
+
+def shot_lines(film):
+    lines = []
+    for shot in film.shots:
+        if shot.overlap:
+            lines.append(f"dissolve {shot.overlap}")
+        if shot.clip == "BL":
+            lines.append(f"black {shot.length}")
         else:
-            lines.append(f"shot {clip} {first}-{first + length - 1}")
-            showings += [(end - overlap + n, clip, first + n) for n in range(length)]
-        shots.append(Shot(clip, first, length, end - overlap, overlap))
-        unmixed = length - overlap
-        end += unmixed
+            lines.append(f"shot {shot.clip} {shot.first}-{shot.first + shot.length - 1}")
+    return lines
 
 
 def timecode(frame):
@@ -75,7 +89,9 @@ def edl_line(event, shot, transition, start, stop):
     return f"{event % 1000:03} {shot.clip} V {transition} {' '.join(map(timecode, times))}\r\n"
 
 
-def edl_lines():
+def edl_lines(film):
+    shots = film.shots
+    end = shots[-1].start + shots[-1].length
     for event, shot in enumerate(shots):
         stop = shots[event + 1].start if event + 1 < len(shots) else end
         if shot.overlap:
@@ -85,6 +101,9 @@ def edl_lines():
             yield edl_line(event, shot, "C", shot.start, stop)
 
 
+# Running the program
+
+
 def run(timeline, expected_code, *options):
     command = [os.environ["PROGRAM"], *options]
     done = subprocess.run(command, input="\n".join(timeline), capture_output=True, text=True)
@@ -92,57 +111,145 @@ def run(timeline, expected_code, *options):
     return done.stdout
 
 
-if args.edl:
-    with open("cut.edl", "w", newline="") as cut:
-        cut.writelines(edl_lines())
-    report = run(equipment, 1, "--edl", "cut.edl")
-else:
+def suggested_copies(timeline, *options):
+    report = run(timeline, 1, *options)
+    assert "makes it smooth" in report, report
+    return [line for line in report.splitlines() if line.startswith("  copy ")]
+
+
+def plan_from_edl(film, equipment):
+    """Returns the copies that are suggested for the film as an EDL, and its plan with them."""
+    with open("cut.edl", "w", newline="") as edl:
+        edl.writelines(edl_lines(film))
+    copies = suggested_copies(equipment, "--edl", "cut.edl")
+    plan = run(equipment + copies, 0, "--plan", "--edl", "cut.edl")
+    assert plan == run(equipment + shot_lines(film) + copies, 0, "--plan"), "the EDL's plan differs"
+    return copies, plan
+
+
+# Replaying a smooth plan
+
+
+def replay(film, copies, plan):
+    reads = parse_reads(plan)
+    check_drives(film, copies, reads)
+    check_pool(film, reads)
+    check_pictures(film, reads)
+
+
+def parse_reads(plan):
+    rows = list(csv.reader(plan.splitlines()))[1:]
+    return [Read(drive, clip, *map(int, numbers)) for drive, clip, *numbers in rows]
+
+
+def bytes_of(film, read):
+    return film.clips[read.clip].size * MB
+
+
+def start_of_playback(reads):
+    return min(read.shown for read in reads)  # A drawn film never opens on black.
+
+
+def check_drives(film, copies, reads):
+    files = {name: [(0, float("inf"), clip.drive)] for name, clip in film.clips.items()}
+    for _, clip, frames, _, drive in map(str.split, copies):
+        files[clip].append((*map(frame_number, frames.split("-")), drive))
+
+    heads = {}
+    for read in reads:
+        file = [file for file in files[read.clip] if file[0] <= read.frame <= file[1]][-1]
+        assert file[2] == read.drive, "the frame is on another drive"
+
+        drive = film.drives[read.drive]
+        free_at, place = heads.get(read.drive, (0, None))
+        seek_time = 0 if place == (read.clip, file, read.frame - 1) else drive.seek * 10**6
+        transfer_time = read.ready - read.start - seek_time
+        assert read.start >= free_at, "the drive is still busy"
+        size = bytes_of(film, read)
+        assert transfer_time * drive.speed * MB >= size * SECOND, "the read is too quick"
+        heads[read.drive] = (read.ready, (read.clip, file, read.frame))
+
+
+def check_pool(film, reads):
+    changes = collections.Counter()
+    for read in reads:
+        changes[read.start] += bytes_of(film, read)
+        changes[read.discard] -= bytes_of(film, read)
+
+    held = 0
+    for time in sorted(changes):
+        held += changes[time]
+        assert held <= POOL, "the pool overflows"
+
+
+def check_pictures(film, reads):
+    stays = collections.defaultdict(list)
+    for read in reads:
+        stays[read.clip, read.frame].append(read)
+
+    shots = [shot for shot in film.shots if shot.clip != "BL"]
+    showings = [(s.start + n, s.clip, s.first + n) for s in shots for n in range(s.length)]
+    opening = start_of_playback(reads)
+    for position, clip, frame in showings:
+        appears, ends = (opening + n * SECONDS * SECOND // PICTURES for n in (position, position + 1))
+        is_there = any(read.ready <= appears and ends <= read.discard for read in stays[clip, frame])
+        assert is_there, f"picture {position} lacks frame {frame} of {clip}"
+
+    assert len(reads) < len(showings), "no repeat was kept"
+
+
+# The cases
+
+
+def typed(hours):
+    """The shots are typed in the timeline."""
+    film = draw_film(hours)
+    timeline = equipment_lines(film) + shot_lines(film)
+    copies = suggested_copies(timeline)
+    replay(film, copies, run(timeline + copies, 0, "--plan"))
+
+
+def unweighed(hours):
+    """The shots are typed, and spare copies are left in the advice, which is much quicker."""
+    film = draw_film(hours)
+    timeline = equipment_lines(film) + shot_lines(film)
+
     # Copies aren't weighed in a film of over 500,000 frames, and black at the end needs no reads.
-    report = run(lines + ["black 500000"] if args.unweighed else lines, 1)
-assert "makes it smooth" in report, report
-copies = [line for line in report.splitlines() if line.startswith("  copy ")]
-lines += copies
+    copies = suggested_copies(timeline + ["black 500000"])
+    replay(film, copies, run(timeline + copies, 0, "--plan"))
 
-files = {name: [(0, float("inf"), drive)] for name, (_, drive) in clips.items()}
-for _, clip, frames, _, drive in map(str.split, copies):
-    files[clip].append((*map(frame_number, frames.split("-")), drive))
 
-plan = run(lines, 0, "--plan")
-if args.edl:
-    assert run(equipment + copies, 0, "--plan", "--edl", "cut.edl") == plan, "the EDL's plan differs"
+def from_edl(hours):
+    """The shots come from an EDL, and some are black."""
+    film = draw_film(hours, chance_of_black=0.05)
+    copies, plan = plan_from_edl(film, equipment_lines(film))
+    replay(film, copies, plan)
 
-rows = list(csv.reader(plan.splitlines()))[1:]
-heads, changes, stays = {}, collections.Counter(), collections.defaultdict(list)
-for drive, clip, *numbers in rows:
-    frame, start, ready, _, discard = map(int, numbers)
-    size, (speed, seek) = clips[clip][0] * MB, drives[drive]
-    file = [file for file in files[clip] if file[0] <= frame <= file[1]][-1]
-    assert file[2] == drive, "the frame is on another drive"
 
-    free_at, place = heads.get(drive, (0, None))
-    seek_time = 0 if place == (clip, file, frame - 1) else seek * 10**6
-    assert start >= free_at, "the drive is still busy"
-    assert (ready - start - seek_time) * speed * MB >= size * SECOND, "the read is too quick"
-    heads[drive] = (ready, (clip, file, frame))
-    changes[start] += size
-    changes[discard] -= size
-    stays[clip, frame].append((ready, discard))
+def short_wait(hours):
+    """The shots come from that EDL, and a wait cuts the filling short."""
+    film = draw_film(hours, chance_of_black=0.05)
+    equipment = equipment_lines(film) + ["wait 500ms"]
+    copies, plan = plan_from_edl(film, equipment)
+    replay(film, copies, plan)
 
-held = 0
-for time in sorted(changes):
-    held += changes[time]
-    assert held <= POOL, "the pool overflows"
-
-opening = min(int(row[5]) for row in rows)
-for position, clip, frame in showings:
-    appears, ends = (opening + n * SECONDS * SECOND // PICTURES for n in (position, position + 1))
-    is_there = any(ready <= appears and ends <= discard for ready, discard in stays[clip, frame])
-    assert is_there, f"picture {position} lacks frame {frame} of {clip}"
-
-assert len(rows) < len(showings), "no repeat was kept"
-
-if args.wait:
+    reads = parse_reads(plan)
+    opening = start_of_playback(reads)
     assert opening == SECOND // 2, "playback doesn't start when the wait is over"
-    filled = sum(clips[row[1]][0] * MB for row in rows if int(row[4]) <= opening)
+    filled = sum(bytes_of(film, read) for read in reads if read.ready <= opening)
     wanted = f"Pool:   200MB, filled to {filled * 100 // POOL}% in 500ms before playback"
-    assert run(lines, 0).splitlines()[2] == wanted, "the Pool line isn't true of the plan"
+    report = run(equipment + shot_lines(film) + copies, 0)
+    assert report.splitlines()[2] == wanted, "the Pool line isn't true of the plan"
+
+
+def main():
+    cases = {case.__name__: case for case in (typed, unweighed, from_edl, short_wait)}
+    parser = argparse.ArgumentParser(description=__doc__)
+    parser.add_argument("case", choices=cases, nargs="?", default="typed")
+    parser.add_argument("--hours", type=int, default=1)
+    args = parser.parse_args()
+    cases[args.case](args.hours)
+
+
+if __name__ == "__main__":
+    main()
