@@ -18,9 +18,12 @@ expect_text() {
   grep -qF -- "$2" "$1" || { echo "expected '$2' in $1, but got: $(cat "$1")"; exit 1; }
 }
 
+# Takes what the refusal calls the input, and then the command.
 expect_too_large() {
+  input=$1
+  shift
   expect_exit 2 "$@"
-  echo 'prefetch: the timeline is larger than 100MB' | cmp - err
+  echo "prefetch: the $input is larger than 100MB" | cmp - err
   cmp /dev/null out
 }
 
@@ -53,8 +56,8 @@ expect_text out '25,000,000 pictures'
 # Footage that's given in place of the timeline. The file is sparse, so it takes no space on disk.
 printf '\377' > movie
 dd if=/dev/null of=movie bs=1000000 seek=2000 2> /dev/null
-expect_too_large "$PROGRAM" movie
-expect_too_large "$PROGRAM" < movie
+expect_too_large timeline "$PROGRAM" movie
+expect_too_large timeline "$PROGRAM" < movie
 
 # A file of zero bytes is one long word, and only its start is quoted.
 head -c 100000000 /dev/zero > zeros
@@ -63,16 +66,16 @@ expect_exit 2 "$PROGRAM" zeros
 expect_text err '\x00..."'
 
 # Input that never ends.
-expect_too_large "$PROGRAM" /dev/zero
-expect_too_large sh -c 'yes | "$PROGRAM" --plan'
+expect_too_large timeline "$PROGRAM" /dev/zero
+expect_too_large timeline sh -c 'yes | "$PROGRAM" --plan'
 
 # The largest input that's accepted, with the film at its very end, and then one byte more.
 { head -c $((100000000 - $(wc -c < film))) /dev/zero | tr '\0' ' '; cat film; } > padded
 expect_exit 0 "$PROGRAM" padded
 expect_exit 0 sh -c 'cat padded | "$PROGRAM"'
 echo >> padded
-expect_too_large "$PROGRAM" padded
-expect_too_large sh -c 'cat padded | "$PROGRAM"'
+expect_too_large timeline "$PROGRAM" padded
+expect_too_large timeline sh -c 'cat padded | "$PROGRAM"'
 
 # An EDL has the same limit, and may come from a pipe too.
 grep -Ev '^(shot|dissolve)' film > drives
@@ -82,8 +85,7 @@ expect_exit 0 "$PROGRAM" --edl padded drives
 expect_exit 0 sh -c 'cat padded | "$PROGRAM" --edl /dev/stdin drives'
 echo >> padded
 for edl in padded movie /dev/zero; do
-  expect_exit 2 "$PROGRAM" --edl $edl drives
-  echo 'prefetch: the EDL is larger than 100MB' | cmp - err
+  expect_too_large EDL "$PROGRAM" --edl $edl drives
 done
 
 expect_exit 2 "$PROGRAM" missing
