@@ -69,7 +69,7 @@ stalls further on, which are listed and get copies as usual. If the filling take
 wait, the plan is the same as without it.
 
 ## Planning from an EDL
-    out/prefetch --edl cut.edl drives.timeline
+    out/prefetch --edl examples/feast.edl examples/feast.timeline
 
 takes the shots from a CMX 3600 EDL, and the rest from a timeline that has none. `--plan` works too.
 

@@ -27,7 +27,8 @@ expect_too_large() {
   cmp /dev/null out
 }
 
-cp "$(dirname "$0")/../examples/wedding.timeline" film
+examples=$(dirname "$0")/../examples
+cp "$examples/wedding.timeline" film
 expect_exit 1 "$PROGRAM" film
 expect_text out 'Not smooth: 82 stalls'
 expect_text out '  copy aerial 500-649 to laptop'
@@ -35,6 +36,10 @@ expect_text out '  copy aerial 500-649 to laptop'
 grep '^  copy ' out >> film
 expect_exit 0 "$PROGRAM" < film
 expect_text out 'Smooth: the film plays without a stall.'
+
+expect_exit 1 "$PROGRAM" --edl "$examples/feast.edl" "$examples/feast.timeline"
+expect_text out 'Not smooth: 75 stalls'
+expect_text out '  copy DRONE1 09:00:58:10-09:01:02:09 to laptop'
 
 # A verdict that nobody received mustn't exit as smooth.
 if [ -w /dev/full ]; then
