@@ -86,8 +86,8 @@ report ends with "Smooth: the film plays without a stall.":
 
     echo 'copy aerial 500-649 to laptop' | cat examples/wedding.timeline - | out/prefetch
 
-If the copies that it finds to your listed drives aren't enough, the lines begin with a `drive` line for
-an SSD to get. If nothing that it finds makes the film smooth, it gives the copies that help most and the
+If the copies that it finds to your listed drives aren't enough, the lines may begin with a `drive` line
+for an SSD to get. If nothing that it finds makes the film smooth, it gives the copies that help most and the
 time that's still lost, or says that it found none. Then try a larger pool.
 
 Every copy that it suggests is needed beside the others. A different set may be smaller, though, and many
@@ -301,8 +301,8 @@ so this step never changes the plan of a film that's smooth without it, or that 
 
 ## Where the tests are
 A change has to pass `stet prove --thorough` and `stet test --thorough --scripts`.
-- The tests of src/x.stet are in src/x.tests. Those of the whole command are in src/main.tests, and in a
-  src/main_*.tests file for each subject, such as advice, waits or EDLs.
+- A module's own tests are beside it, as src/edl.tests is beside src/edl.stet. Those of the whole command
+  are in src/main.tests, and in a src/main_*.tests file for each subject, such as advice, waits or EDLs.
 - Most rules are tested on small drawn films, with one to four drives, `copy` lines, black, waits, five
   rates, and pools down to the size of the largest picture. Those come from src/samples.tests, drawn EDLs
   from src/sample_edls.tests, and a slow model to compare with from src/model.tests.
